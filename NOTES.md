@@ -1,0 +1,27 @@
+# Notes
+
+## Open questions about the spec
+1. **Which captures does a suspect have to match?** The spec wants every fault "whose predicted
+   capture equals the observed one", and expects several to tie. If that meant the whole board's
+   captures, a tie could never happen, because distinct codes leave at most one single fault that
+   predicts them all. So a capture is taken to be one net's pattern, and a fault is a suspect when
+   each net that it touches read what it predicts. If A and B short and read as C's code, then A-C
+   and B-C are suspects too, since C may be part of that short. The suspect that predicts the whole
+   board, if there is one, is marked as the most likely.
+2. **May a net's code be all ones?** Its open would read as a good net, so "every open that matches
+   is listed" and "a good board has no suspects" couldn't both hold. Such a netlist is refused.
+3. **What is a retest?** The spec keeps every capture, and has one diagnosis for each board. So a
+   saved capture is never replaced, and a repaired board is recorded under a new name, such as
+   `SN1042.2`.
+
+## Rules that must always hold
+1. Once the station is told that a capture is saved, it's never lost or changed, even if the power
+   fails mid-board.
+2. The diagnosis names every short and every open that predicts what its nets read, and no others.
+3. A short reads as the bitwise AND of its two nets' codes, and an open reads as all ones.
+4. A board whose captures all match has no suspects, and a board passes only if every net was
+   captured and matched.
+5. When several faults would produce the same capture, the report names them all and says that it's
+   ambiguous.
+6. A board's report after a crash is the same as it was before.
+7. Damaged files are reported, and never turned into a diagnosis.
