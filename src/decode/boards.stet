@@ -1,0 +1,65 @@
+// What has been captured from one board so far.
+pub module
+
+import u128 { U128 }
+import ./netlists { NetPattern, Netlist }
+import ./patterns { Pattern, VectorCount }
+
+// `captures` has what each net of the netlist read, or none if it hasn't been captured yet.
+pub type Board { pub readonly captures: List<U128?> }
+
+pub type CaptureRefusal =
+  | unknown_net
+  | wrong_length(expected: VectorCount)
+  | conflict(saved: Pattern)
+
+pub fn Board.new(netlist: Netlist) -> Board {
+  claim result.captures.size == netlist.nets.size
+  claim every capture in result.captures { capture is none }
+
+  Board { captures: netlist.nets.map(_ => none) }
+}
+
+// Returns false if the board already had this very capture, as it does when a station sends one
+// again after a crash.
+pub fn Board.add(edit self, netlist: Netlist, entry: NetPattern) -> Bool fails CaptureRefusal {
+  require @captures.size == netlist.nets.size
+  claim @captures.size == old @captures.size
+
+  // The capture goes to the net that it names, and to no other.
+  claim if succeeds {
+    every at, net in netlist.nets {
+      @captures[at] == if net.name == entry.net { entry.pattern.bits } else { (old @captures)[at] }
+    }
+  }
+
+  // No capture is ever replaced.
+  claim every at, capture in old @captures { capture is none or @captures[at] == capture }
+  claim if fails or not result { @captures == old @captures }
+
+  at = netlist.find(entry.net) else fail CaptureRefusal.unknown_net
+  vectors = netlist.vectors
+  if entry.pattern.vectors != vectors { fail CaptureRefusal.wrong_length(vectors) }
+  if @captures[at] is some(saved) {
+    if saved == entry.pattern.bits { return false }
+    fail CaptureRefusal.conflict(Pattern { bits: saved, vectors })
+  }
+
+  @captures[at] = entry.pattern.bits
+  true
+}
+
+pub fn Board.captured_count(self) -> Size { @captures.count(capture => capture is not none) }
+
+// Returns the captures in the netlist's order.
+pub fn Board.entries(self, netlist: Netlist) -> List<NetPattern> {
+  require @captures.size == netlist.nets.size
+
+  var entries = List<NetPattern>()
+  for at, net in netlist.nets {
+    bits = @captures[at] else continue
+    entries.push(NetPattern { net: net.name, pattern: Pattern { bits, vectors: netlist.vectors } })
+  }
+
+  entries
+}
