@@ -1,4 +1,5 @@
 // Short ways for tests to write the decoder's values.
+import ./boards { Board }
 import ./netlists { NetPattern, Netlist }
 import ./patterns
 
@@ -14,4 +15,10 @@ pub fn netlist_of(text: Str) -> Netlist {
   var netlist = Netlist.new(entries[0].pattern.vectors)
   for each_entry in entries { netlist.add(each_entry) }
   netlist
+}
+
+pub fn board_of(netlist: Netlist, text: Str) -> Board {
+  var board = Board.new(netlist)
+  for word in text.words() { _ = board.add(netlist, entry(word)) }
+  board
 }

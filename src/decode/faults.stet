@@ -1,0 +1,104 @@
+// Finds the shorts and opens that would produce what a board's nets read.
+pub module
+
+import u128 { U128 }
+import ./boards { Board }
+import ./netlists { Netlist }
+import ./patterns
+
+// Nets are positions in the netlist. A short names the earlier one first.
+pub type Fault = short(Size, Size) | open(Size)
+
+// The spec's rule: each net that the fault touches read exactly what the fault predicts.
+pub spec fn is_suspect(fault: Fault, netlist: Netlist, board: Board) -> Bool {
+  nets = netlist.nets
+  captures = board.captures
+  match fault {
+    :short(a, b) => a < b < nets.size
+      and b < captures.size
+      and captures[a] == nets[a].code.bit_and(nets[b].code)
+      and captures[b] == nets[a].code.bit_and(nets[b].code)
+    :open(net) => net < captures.size and captures[net] == patterns.all_ones(netlist.vectors)
+  }
+}
+
+// Returns the suspects in the order of their nets.
+pub fn suspects(netlist: Netlist, board: Board) -> List<Fault> {
+  require board.captures.size == netlist.nets.size
+
+  // Every suspect is listed, and nothing else is.
+  claim every fault: Fault {
+    if is_suspect(fault, netlist, board) { result.has(fault) }
+  }
+
+  claim every fault in result { is_suspect(fault, netlist, board) }
+
+  // Shorted nets read alike, so only those that do are tried as pairs.
+  alike = nets_by_capture(board.captures)
+  all_ones = patterns.all_ones(netlist.vectors)
+  var found = List<Fault>()
+  for a, net in netlist.nets {
+    invariant every fault in found { is_suspect(fault, netlist, board) }
+    invariant every fault: Fault {
+      if is_suspect(fault, netlist, board) and first_net(fault) < a { found.has(fault) }
+    }
+
+    capture = board.captures[a] else continue
+    if capture == all_ones {
+      // No short reads as all ones, since no code is all ones.
+      prove every b in 0..netlist.nets.size {
+        net.code.bit_and(netlist.nets[b].code) != all_ones
+      } by {
+        and_is_not_all_ones(net.code, netlist.nets[b].code, all_ones)
+      }
+
+      found.push(:open(a))
+      continue
+    }
+
+    partners = alike[capture]
+    for at, b in partners {
+      invariant every fault in found { is_suspect(fault, netlist, board) }
+      invariant every fault: Fault {
+        if is_suspect(fault, netlist, board) and first_net(fault) < a { found.has(fault) }
+      }
+
+      invariant every tried in partners[..at] {
+        if is_suspect(:short(a, tried), netlist, board) { found.has(:short(a, tried)) }
+      }
+
+      if a < b and net.code.bit_and(netlist.nets[b].code) == capture { found.push(:short(a, b)) }
+    }
+  }
+
+  found
+}
+
+fn nets_by_capture(captures: [U128?]) -> Map<U128, List<Size>> {
+  claim every net, capture in captures {
+    if capture is some(bits) { result.has(bits) and result[bits].has(net) }
+  }
+
+  claim every bits, nets in result {
+    every net in nets { net < captures.size and captures[net] == bits }
+  }
+
+  var alike = Map<U128, List<Size>>()
+  for net, capture in captures {
+    if capture is some(bits) { alike.get_or_insert(bits, []).push(net) }
+  }
+
+  alike
+}
+
+spec fn first_net(fault: Fault) -> Int {
+  match fault {
+    :short(a, _) => a
+    :open(net) => net
+  }
+}
+
+proof fn and_is_not_all_ones(code: U128, other: U128, all_ones: U128) {
+  require code.bit_and(all_ones) == code, code != all_ones
+  claim code.bit_and(other) != all_ones
+}
