@@ -9,6 +9,21 @@ import ./patterns
 // Nets are positions in the netlist. A short names the earlier one first.
 pub type Fault = short(Size, Size) | open(Size)
 
+pub fn Fault.touches(self, net: Size) -> Bool {
+  match self {
+    :short(a, b) => net == a or net == b
+    :open(opened) => net == opened
+  }
+}
+
+// Returns what the nets that the fault touches would read.
+pub fn Fault.predicted_capture(self, netlist: Netlist) -> U128 {
+  match self {
+    :short(a, b) => netlist.nets[a].code.bit_and(netlist.nets[b].code)
+    :open(_) => patterns.all_ones(netlist.vectors)
+  }
+}
+
 // The spec's rule: each net that the fault touches read exactly what the fault predicts.
 pub spec fn is_suspect(fault: Fault, netlist: Netlist, board: Board) -> Bool {
   nets = netlist.nets
