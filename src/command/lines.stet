@@ -1,0 +1,34 @@
+// The text format of netlists and captures: a net's name and its pattern on each line.
+import decode/netlists { NetPattern }
+import decode/patterns
+
+internal table LineError | message: Str {
+  not_two_words          | "expected a net's name and its bits"
+  bad_name               | "a net's name has to be printable UTF-8"
+  bad_bits               | "the bits have to be 1 to 128 zeros and ones"
+}
+
+// Returns none for a blank line or a comment. A comment's # has to stand alone, since some nets
+// have names such as #RESET.
+internal fn parse(line: [u8]) -> NetPattern? {
+  words = line.words().list()
+  if words.is_empty() or words[0] == "#".bytes { return none }
+
+  [name, digits] = words else fail LineError.not_two_words
+  net = name.utf8() else fail LineError.bad_name
+  if not is_printable(net) { fail LineError.bad_name }
+  NetPattern { net, pattern: patterns.parse(digits) else fail LineError.bad_bits }
+}
+
+internal fn is_printable(name: Str) -> Bool {
+  not name.char_list().any(c => c.is_unsafe_to_print())
+}
+
+test "a line is a name and a pattern, with any spacing" {
+  expect parse(each("CLK 0110", " CLK\t0110 "))?.pattern.digits() == "0110"
+  expect parse("#RESET 01")?.net == "#RESET"
+  expect parse(each("", "  ", "#", "# CLK 0110")) is none
+  expect parse(each("CLK", "CLK 01 10", "#comment")) fails :not_two_words
+  expect parse("CLK 012") fails :bad_bits
+  expect parse([each(0x1b, 0xff), ' ', '0']) fails :bad_name
+}

@@ -1,0 +1,57 @@
+// A store is a folder with one netlist, and the captures of the boards that were tested against it.
+pub module
+
+import bytes { Bytes }
+import crc
+import io
+import decode/netlists { NetPattern, Netlist }
+
+pub type Store { folder: Path, pub readonly netlist: Netlist }
+
+pub type StoreError = no_netlist | other_netlist | damaged_netlist
+
+// The file `netlist` is this, followed by its CRC-32.
+data SavedNetlist { entries: List<NetPattern> }
+
+SavedNetlist is Bytes { is_saved = true }
+
+const checksum_size = 4
+
+// Makes a store for the netlist. If there's one already, it has to have this same netlist, because
+// another would change what the saved captures mean.
+pub fn create(folder: Path, netlist: Netlist) {
+  io.make_folders(folder)
+  io.save_new("{folder}/netlist", encode(netlist)) catch io.Error { reason: :exists, .. } {
+    if open(folder).netlist.entries() != netlist.entries() { fail StoreError.other_netlist }
+
+    // The run that saved it may have been killed before its name was durable.
+    io.sync(folder)
+  }
+}
+
+pub fn open(folder: Path) -> Store {
+  saved = io.read("{folder}/netlist") catch io.Error { reason: :missing, .. } {
+    fail StoreError.no_netlist
+  }
+
+  Store { folder, netlist: decode(saved) else fail StoreError.damaged_netlist }
+}
+
+fn encode(netlist: Netlist) -> List<u8> {
+  var saved = bytes.encode(SavedNetlist { entries: netlist.entries() })
+  saved.put_le32(crc.crc32(0, saved))
+  saved
+}
+
+fn decode(saved: [u8]) -> Netlist? {
+  body = try saved.slice(0, saved.size - checksum_size)
+  if saved.le32(body.size) != crc.crc32(0, body) { return none }
+
+  entries = (try bytes.try_decode<SavedNetlist>(body)).entries
+  var netlist = Netlist.new((try entries.first()).pattern.vectors)
+  for entry in entries {
+    netlist.add(entry) catch _ { return none }
+  }
+
+  netlist
+}
