@@ -57,3 +57,48 @@ test "whatever fails, a netlist is loaded whole or not at all" with scenarios {
 test "of two netlists that are loaded at once, one is refused" with scenarios {
   with_tool(() => check_concurrent("load s nets", "load s", second_input: "X 01\n"))
 }
+
+fn with_store(scene: fn()) {
+  with_tool(() => {
+    expect run_command("load s nets").exit_code == 0
+    scene()
+  })
+}
+
+test "captures are confirmed, and shown in the netlist's order" with scenarios {
+  with_store(() => {
+    first = run_command("record s B1", input: "D 1111\n# A comment\nA 0110")
+    expect first.exit_code == 0 and first.stdout == "saved D\nsaved A\n"
+    expect run_command("record s B1", input: "A 0110\nB 0000\n")
+      == CommandResult { stdout: "saved A\nsaved B\n" }
+    expect run_command("show s B1") == CommandResult { stdout: "A 0110\nB 0000\nD 1111\n" }
+    expect run_command("show s B2") == refusal("B2 has no captures")
+  })
+}
+
+test "recording stops at a bad line, and keeps what came before it" with scenarios {
+  (line, message) = each(
+    ("Z 0000", "Z isn't in the netlist"),
+    ("C 001", "C needs 4 bits, one for each vector"),
+    ("C 00x0", "line 2: the bits have to be 1 to 128 zeros and ones"),
+    ("A 1111", "A was already captured as 0110. Record a retest under a new board name"),
+    ("B 1111", "B was already captured as 0011. Record a retest under a new board name"),
+  )
+
+  with_store(() => {
+    _ = run_command("record s B1", input: "A 0110\n")
+    expect run_command("record s B1", input: "B 0011\n{line}\nD 1100\n")
+      == CommandResult { ..refusal(message), stdout: "saved B\n" }
+    expect run_command("show s B1").stdout == "A 0110\nB 0011\n"
+  })
+}
+
+test "a board needs a store, and a name that stays inside it" with scenarios {
+  with_store(() => {
+    expect run_command("record other B1", input: codes)
+      == refusal("no netlist has been loaded into this store")
+
+    result = run_command("record s {each("..", ".", "../B1", "a/b")}", input: codes)
+    expect result.exit_code == 2 and result.stderr.contains("a printable name for a folder")
+  })
+}

@@ -3,9 +3,18 @@ pub module
 
 import io
 import decode/netlists { Netlist }
+import storage/capture_logs
 import storage/stores
-import ./lines
+import ./lines { Batches }
 import ./messages { Refused, refused_line }
+
+// A board's name is also its folder's.
+pub type BoardName = Text
+  where is_board_name(it), "has to be a printable name for a folder, with no slash"
+
+fn is_board_name(name: Str) -> Bool {
+  name is not "" | "." | ".." and not name.has('/') and lines.is_printable(name)
+}
 
 pub fn load(folder: Path, take input: io.Reader) {
   netlist = read_netlist(input)
@@ -26,4 +35,21 @@ fn read_netlist(take input: io.Reader) -> Netlist {
   }
 
   netlist else fail Refused { message: "the netlist has no nets" }
+}
+
+pub fn record(folder: Path, name: BoardName, take input: io.Reader) {
+  var batches = Batches.new(input)
+  capture_logs.record(
+    stores.open(folder),
+    name,
+    () => batches.next(),
+    saved => io.write_stdout(saved.map(entry => "saved {entry.net}\n").join("")),
+  )
+}
+
+pub fn show(folder: Path, name: BoardName) {
+  store = stores.open(folder)
+  entries = capture_logs.read(store, name).entries(store.netlist)
+  if entries.is_empty() { fail Refused { message: "{name} has no captures" } }
+  io.write_stdout(entries.map(entry => lines.format(entry)).join(""))
 }

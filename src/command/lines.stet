@@ -1,6 +1,8 @@
 // The text format of netlists and captures: a net's name and its pattern on each line.
+import io
 import decode/netlists { NetPattern }
 import decode/patterns
+import ./messages { Refused, refused_line }
 
 internal table LineError | message: Str {
   not_two_words          | "expected a net's name and its bits"
@@ -22,6 +24,33 @@ internal fn parse(line: [u8]) -> NetPattern? {
 
 internal fn is_printable(name: Str) -> Bool {
   not name.char_list().any(c => c.is_unsafe_to_print())
+}
+
+internal fn format(entry: NetPattern) -> Text { "{entry.net} {entry.pattern.digits()}\n" }
+
+// Reads captures in batches, so that lines that arrive together can share a sync.
+internal type Batches { input: io.Reader, line_number: Size = 0, bad_line: Refused? = none }
+
+internal fn Batches.new(take input: io.Reader) -> Batches { Batches { input } }
+
+// Returns the captures that have arrived, and waits only if none has. A bad line ends its batch,
+// and fails the next call.
+internal fn Batches.next(edit self) -> List<NetPattern>? {
+  var batch = List<NetPattern>()
+  while @bad_line is none and (batch.is_empty() or @input.buffered().has('\n')) {
+    line = @input.read_line() else break
+    @line_number += 1
+    parsed = parse(line) catch e {
+      @bad_line = refused_line(@line_number, e.message)
+      break
+    }
+
+    if parsed is some(entry) { batch.push(entry) }
+  }
+
+  if not batch.is_empty() { return batch }
+  if @bad_line is some(refused) { fail refused }
+  none
 }
 
 test "a line is a name and a pattern, with any spacing" {

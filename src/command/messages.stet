@@ -1,7 +1,9 @@
 // How the lower layers' failures are worded for the user.
 pub module
 
+import decode/boards { CaptureRefusal }
 import decode/netlists { NetRefusal }
+import storage/capture_logs { LogError }
 import storage/stores { StoreError }
 
 // Something that the user gave was refused, and the message says why.
@@ -13,11 +15,32 @@ internal fn refused_line(number: Int, reason: Str) -> Refused {
 
 internal fn of_net(net: Str, refusal: NetRefusal) -> Text {
   match refusal {
-    :wrong_length(expected) =>
-      "{net} needs {expected.with_noun("bit", "bits")}, one for each vector"
+    :wrong_length(expected) => of_wrong_length(net, expected)
     :same_name => "{net} is listed twice"
     :same_code(other) => "{net} has the same code as {other}"
     :all_ones => "{net} has a code of all ones, so an open on it would pass"
+  }
+}
+
+fn of_capture(net: Str, refusal: CaptureRefusal) -> Text {
+  match refusal {
+    :unknown_net => "{net} isn't in the netlist"
+    :wrong_length(expected) => of_wrong_length(net, expected)
+    :conflict(saved) =>
+      "{net} was already captured as {saved.digits()}. Record a retest under a new board name"
+  }
+}
+
+fn of_wrong_length(net: Str, expected: Int) -> Text {
+  "{net} needs {expected.with_noun("bit", "bits")}, one for each vector"
+}
+
+pub fn of_log(failure: LogError) -> Text {
+  match failure {
+    :refused(net, refusal) => of_capture(net, refusal)
+    :damaged => "the board's captures are damaged"
+    :busy => "another run is recording this board"
+    :not_saved => "the disk didn't confirm the last captures, so send them again"
   }
 }
 

@@ -6,7 +6,7 @@ import crc
 import io
 import decode/netlists { NetPattern, Netlist }
 
-pub type Store { folder: Path, pub readonly netlist: Netlist }
+pub type Store { internal folder: Path, pub readonly netlist: Netlist }
 
 pub type StoreError = no_netlist | other_netlist | damaged_netlist
 

@@ -1,0 +1,117 @@
+// Each board's captures are in a write-ahead log of its own, in the folder boards/NAME. So the cost
+// of recording a board doesn't grow with the store, and damage to one log spares the other boards.
+pub module
+
+import bytes { Bytes }
+import error
+import io
+import tasks
+import decode/boards { Board, CaptureRefusal }
+import decode/netlists { NetPattern, Netlist }
+import server/wal
+import ./stores { Store }
+
+pub type LogError = refused(net: Text, CaptureRefusal) | damaged | busy | not_saved
+
+// A record of the log, which holds the captures that shared one sync.
+data Batch { captures: List<NetPattern> }
+
+Batch is Bytes { is_saved = true }
+
+const log_name = "captures"
+
+// Adds captures to a board until `next_batch` returns none. `confirm` is given each capture once
+// it's durable. If one is refused, those before it are still saved and confirmed.
+pub fn record<E>(
+  store: Store,
+  name: Str,
+  next_batch: fn() -> List<NetPattern>? fails E,
+  confirm: fn([NetPattern]) fails E,
+) {
+  // This also syncs the store's folder, so that no capture can outlast the netlist.
+  io.make_folders("{store.folder}/boards")
+
+  var board = Board.new(store.netlist)
+  var log = wal.open(board_folder(store, name), log_name, saved => {
+    replay(edit board, store.netlist, saved)
+  }) catch e {
+    fail_to_open(e)
+  }
+
+  log.disable_checkpoints()
+  with wal.Wal = edit log {
+    // Canceling the writer closes the log and notes its length, so that a lost end is noticed.
+    tasks.cancel_when(
+      () => {
+        while next_batch() is some(batch) {
+          record_batch(edit board, store.netlist, batch, confirm)
+        }
+      },
+      () => wal.run_writer(_ => false, _ => false),
+    )
+  }
+}
+
+fn record_batch<E>(
+  edit board: Board,
+  netlist: Netlist,
+  batch: [NetPattern],
+  confirm: fn([NetPattern]) fails E,
+) {
+  var fresh = List<NetPattern>(), accepted: Size = 0, refusal: LogError? = none
+  for entry in batch {
+    is_new = board.add(netlist, entry) catch e {
+      refusal = :refused(entry.net, e)
+      break
+    }
+
+    if is_new { fresh.push(entry) }
+    accepted += 1
+  }
+
+  save(fresh)
+  confirm(batch[..accepted])
+  if refusal is some(failure) { fail failure }
+}
+
+// Waits even if there's nothing new, since what was replayed after a crash may not be durable yet.
+fn save(take captures: List<NetPattern>) {
+  claim if succeeds { last wal.wait_synced returned true }
+
+  if not captures.is_empty() { _ = wal.write(bytes.encode(Batch { captures })) }
+  if not wal.wait_synced(wal.last_seq()) { fail LogError.not_saved }
+}
+
+// Returns the board's captures, of which there are none if it was never recorded.
+pub fn read(store: Store, name: Str) -> Board {
+  folder = board_folder(store, name)
+  var board = Board.new(store.netlist)
+  wal.read(folder, log_name, saved => replay(edit board, store.netlist, saved)) catch e {
+    if e.cause is not :missing { fail_to_open(e) }
+  }
+
+  // A recorder may have written captures and not yet synced them. Nothing may be reported that a
+  // power loss could take back.
+  if board.captured_count() > 0 { io.sync_tree(folder) }
+  board
+}
+
+fn board_folder(store: Store, name: Str) -> Path { "{store.folder}/boards/{name}" }
+
+// Returns false if the record isn't one that `record` could have written for this netlist.
+fn replay(edit board: Board, netlist: Netlist, saved: [u8]) -> Bool {
+  batch = bytes.try_decode<Batch>(saved) else return false
+  for entry in batch.captures {
+    _ = board.add(netlist, entry) catch _ { return false }
+  }
+
+  true
+}
+
+fn fail_to_open(e: error.Error) -> never {
+  match e.cause {
+    :damaged => fail LogError.damaged
+    :busy => fail LogError.busy
+    else => fail e
+  }
+}
