@@ -102,3 +102,64 @@ test "a board needs a store, and a name that stays inside it" with scenarios {
     expect result.exit_code == 2 and result.stderr.contains("a printable name for a folder")
   })
 }
+
+fn record_board(name: Str, captures: Str) {
+  expect run_command("record s {name}", input: captures).exit_code == 0
+}
+
+test "every board is reported, in order of name" with scenarios {
+  with_store(() => {
+    expect run_command("diagnose s") == CommandResult {}
+
+    record_board("B5", "A 0100\n")
+    record_board("B1", codes)
+    record_board("B2", "A 0010\nB 0010\nC 0010\nD 1100\n")
+    record_board("B3", "A 0100\nB 1111\nC 1010\nD 0100\n")
+    record_board("B4", "A 0110\n")
+    record_board("B6", "")
+    scenarios.write_file("s/boards/notes.txt", "This isn't a board.")
+    report = """
+      B1: pass
+      B2: fail, 2 nets misread
+        A read 0010, expected 0110
+        B read 0010, expected 0011
+        ambiguous: 3 suspects would each read 0010
+          short A B (most likely: it explains every misread)
+          short A C
+          short B C
+      B3: fail, 4 nets misread
+        A read 0100, expected 0110
+        B read 1111, expected 0011
+        C read 1010, expected 0010
+        D read 0100, expected 1100
+        suspect: short A D
+        suspect: open B
+        unexplained: C
+      B4: incomplete, 1 of 4 nets captured
+      B5: fail, 1 net misread, only 1 of 4 nets captured
+        A read 0100, expected 0110
+        unexplained: A
+      """
+    expect run_command("diagnose s") == CommandResult { exit_code: 1, stdout: "{report}\n" }
+  })
+}
+
+test "diagnose exits with 0 only if each board that's named passed" with scenarios {
+  with_store(() => {
+    record_board("good", codes)
+    record_board("half", "A 0110\n")
+    expect run_command("diagnose s good") == CommandResult { stdout: "good: pass\n" }
+    expect run_command("diagnose s half good").exit_code == 1
+    expect run_command("diagnose s typo good")
+      == CommandResult { ..refusal("typo has no captures"), stdout: "good: pass\n" }
+  })
+}
+
+test "a reader that goes away ends the tool with 141" with scenarios {
+  with_store(() => {
+    record_board("B1", codes)
+    process = scenarios.start_command("diagnose s")
+    process.close_output()
+    expect process.wait_for_exit(1m) == 141
+  })
+}

@@ -2,11 +2,19 @@
 pub module
 
 import io
+import decode/diagnoses
 import decode/netlists { Netlist }
 import storage/capture_logs
 import storage/stores
 import ./lines { Batches }
-import ./messages { Refused, refused_line }
+import ./messages { Failure, refused_line }
+import ./reports
+
+pub table Outcome | exit_code: u8 {
+  ok              | 0
+  not_passed      | 1
+  error           | 2
+}
 
 // A board's name is also its folder's.
 pub type BoardName = Text
@@ -34,7 +42,7 @@ fn read_netlist(take input: io.Reader) -> Netlist {
     netlist = grown
   }
 
-  netlist else fail Refused { message: "the netlist has no nets" }
+  netlist else fail Failure { message: "the netlist has no nets" }
 }
 
 pub fn record(folder: Path, name: BoardName, take input: io.Reader) {
@@ -50,6 +58,39 @@ pub fn record(folder: Path, name: BoardName, take input: io.Reader) {
 pub fn show(folder: Path, name: BoardName) {
   store = stores.open(folder)
   entries = capture_logs.read(store, name).entries(store.netlist)
-  if entries.is_empty() { fail Refused { message: "{name} has no captures" } }
+  if entries.is_empty() { fail Failure { message: "{name} has no captures" } }
   io.write_stdout(entries.map(entry => lines.format(entry)).join(""))
+}
+
+// Reports on the named boards, or on every board if none is named. A board that can't be read
+// doesn't hold back the others.
+pub fn diagnose(folder: Path, named: [BoardName]) -> Outcome {
+  store = stores.open(folder)
+  names: List<Text> = if named.is_empty() {
+    capture_logs.board_names(store)
+  } else {
+    named.map(name => name)
+  }
+
+  var has_error = false, has_all_passed = true
+  for name in names {
+    board = messages.worded(() => capture_logs.read(store, name)) catch e {
+      messages.print_error("{name}: {e.message}")
+      has_error = true
+      continue
+    }
+
+    if board.captured_count() == 0 {
+      if named.is_empty() { continue }
+      messages.print_error("{name} has no captures")
+      has_error = true
+      continue
+    }
+
+    diagnosis = diagnoses.diagnose(store.netlist, board)
+    io.with_stdout(add => reports.write(name, store.netlist, board, diagnosis, add))
+    if diagnosis.verdict is not :passed { has_all_passed = false }
+  }
+
+  if has_error { :error } else if has_all_passed { :ok } else { :not_passed }
 }

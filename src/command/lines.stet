@@ -2,7 +2,7 @@
 import io
 import decode/netlists { NetPattern }
 import decode/patterns
-import ./messages { Refused, refused_line }
+import ./messages { Failure, refused_line }
 
 internal table LineError | message: Str {
   not_two_words          | "expected a net's name and its bits"
@@ -29,7 +29,7 @@ internal fn is_printable(name: Str) -> Bool {
 internal fn format(entry: NetPattern) -> Text { "{entry.net} {entry.pattern.digits()}\n" }
 
 // Reads captures in batches, so that lines that arrive together can share a sync.
-internal type Batches { input: io.Reader, line_number: Size = 0, bad_line: Refused? = none }
+internal type Batches { input: io.Reader, line_number: Size = 0, bad_line: Failure? = none }
 
 internal fn Batches.new(take input: io.Reader) -> Batches { Batches { input } }
 

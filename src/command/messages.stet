@@ -1,16 +1,38 @@
 // How the lower layers' failures are worded for the user.
 pub module
 
+import error
+import io
+import system
 import decode/boards { CaptureRefusal }
 import decode/netlists { NetRefusal }
 import storage/capture_logs { LogError }
 import storage/stores { StoreError }
 
-// Something that the user gave was refused, and the message says why.
-pub data Refused { message: Text }
+pub data Failure { message: Text }
 
-internal fn refused_line(number: Int, reason: Str) -> Refused {
-  Refused { message: "line {number}: {reason}" }
+// Runs `work`, and turns each way that it can fail into a Failure.
+pub fn worded<T>(
+  work: fn() -> T fails Failure | StoreError | LogError | io.Error | system.FsError | error.Error,
+) -> T {
+  work() catch failure {
+    message = match failure {
+      Failure(e) => e.message
+      StoreError(e) => of_store(e)
+      LogError(e) => of_log(e)
+      io.Error(e) => "{e}"
+      system.FsError(e) => "the captures couldn't be saved: {e}"
+      error.Error(e) => e.operator_message()
+    }
+
+    fail Failure { message }
+  }
+}
+
+pub fn print_error(message: Str) { Log.line("faultlog: {system.unquoted_line(message)}") }
+
+internal fn refused_line(number: Int, reason: Str) -> Failure {
+  Failure { message: "line {number}: {reason}" }
 }
 
 internal fn of_net(net: Str, refusal: NetRefusal) -> Text {
@@ -35,7 +57,7 @@ fn of_wrong_length(net: Str, expected: Int) -> Text {
   "{net} needs {expected.with_noun("bit", "bits")}, one for each vector"
 }
 
-pub fn of_log(failure: LogError) -> Text {
+fn of_log(failure: LogError) -> Text {
   match failure {
     :refused(net, refusal) => of_capture(net, refusal)
     :damaged => "the board's captures are damaged"
@@ -44,7 +66,7 @@ pub fn of_log(failure: LogError) -> Text {
   }
 }
 
-pub fn of_store(failure: StoreError) -> Text {
+fn of_store(failure: StoreError) -> Text {
   match failure {
     :no_netlist => "no netlist has been loaded into this store"
     :other_netlist => "this store has a different netlist, so load this one into a new store"

@@ -96,6 +96,15 @@ pub fn read(store: Store, name: Str) -> Board {
   board
 }
 
+// Returns the names in order. A board may have no captures, if its first run saved none.
+pub fn board_names(store: Store) -> List<Text> {
+  names = io.list_names("{store.folder}/boards") catch io.Error { reason: :missing, .. } {
+    return []
+  }
+
+  names.filter(name => io.stat(board_folder(store, name))?.kind == :folder)
+}
+
 fn board_folder(store: Store, name: Str) -> Path { "{store.folder}/boards/{name}" }
 
 // Returns false if the record isn't one that `record` could have written for this netlist.

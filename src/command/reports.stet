@@ -1,0 +1,67 @@
+// A board's diagnosis, as a technician reads it.
+import u128 { U128 }
+import decode/boards { Board }
+import decode/diagnoses { Diagnosis }
+import decode/faults { Fault }
+import decode/netlists { Netlist }
+import decode/patterns { Pattern }
+
+// Passes `add` a line at a time, since a dead board can have millions of suspects.
+internal fn write<E>(
+  name: Str,
+  netlist: Netlist,
+  board: Board,
+  diagnosis: Diagnosis,
+  add: fn([u8]) fails E,
+) {
+  add("{name}: {summary(netlist, board, diagnosis)}\n")
+  for at in diagnosis.misread {
+    net = netlist.nets[at]
+    capture = board.captures[at] else panic("a net that misread was captured")
+    add("  {net.name} read {digits(capture, netlist)}, expected {digits(net.code, netlist)}\n")
+  }
+
+  for finding in diagnosis.findings {
+    if not finding.is_ambiguous() {
+      add("  suspect: {describe(finding.suspects[0], netlist)}\n")
+      continue
+    }
+
+    capture = digits(finding.capture, netlist)
+    add("  ambiguous: {finding.suspects.size} suspects would each read {capture}\n")
+    for fault in finding.suspects {
+      note = if diagnosis.most_likely == fault {
+        " (most likely: it explains every misread)"
+      } else {
+        ""
+      }
+
+      add("    {describe(fault, netlist)}{note}\n")
+    }
+  }
+
+  for at in diagnosis.unexplained { add("  unexplained: {netlist.nets[at].name}\n") }
+}
+
+fn summary(netlist: Netlist, board: Board, diagnosis: Diagnosis) -> Text {
+  captured = board.captured_count()
+  progress = "{captured} of {netlist.nets.size} nets captured"
+  misread = "{diagnosis.misread.size.with_noun("net", "nets")} misread"
+  match diagnosis.verdict {
+    :passed => "pass"
+    :incomplete => "incomplete, {progress}"
+    :failed if captured < netlist.nets.size => "fail, {misread}, only {progress}"
+    :failed => "fail, {misread}"
+  }
+}
+
+fn describe(fault: Fault, netlist: Netlist) -> Text {
+  match fault {
+    :short(a, b) => "short {netlist.nets[a].name} {netlist.nets[b].name}"
+    :open(net) => "open {netlist.nets[net].name}"
+  }
+}
+
+fn digits(bits: U128, netlist: Netlist) -> Text {
+  Pattern { bits, vectors: netlist.vectors }.digits()
+}
