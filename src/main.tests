@@ -163,3 +163,113 @@ test "a reader that goes away ends the tool with 141" with scenarios {
     expect process.wait_for_exit(1m) == 141
   })
 }
+
+// The model below works on the text of the patterns, and calls none of the program's code.
+data ModelNet { name: Text, code: Text, capture: Text? }
+data ModelFault { kind: Text, nets: List<Text>, reads: Text }
+
+fn and_of(a: Str, b: Str) -> Text {
+  List.filled_by(a.size, at => if a[at] == '1' and b[at] == '1' { "1" } else { "0" }).join("")
+}
+
+// Tries every pair of nets, and then every net.
+fn model_suspects(nets: [ModelNet]) -> List<ModelFault> {
+  var suspects = List<ModelFault>()
+  for at, a in nets {
+    for b in nets[at + 1..] {
+      reads = and_of(a.code, b.code)
+      if a.capture == reads and b.capture == reads {
+        suspects.push(ModelFault { kind: "short", nets: [a.name, b.name], reads })
+      }
+    }
+  }
+
+  for net in nets {
+    reads = "1".repeat(net.code.size)
+    if net.capture == reads {
+      suspects.push(ModelFault { kind: "open", nets: [net.name], reads })
+    }
+  }
+
+  suspects
+}
+
+// Returns the lines of the report that follow its first.
+fn model_details(nets: [ModelNet]) -> List<Text> {
+  misread = nets.filter(net => net.capture is not none and net.capture != net.code)
+  var details = misread.map(net => "  {net.name} read {net.capture else ""}, expected {net.code}")
+
+  suspects = model_suspects(nets)
+  for fault in suspects {
+    alike = suspects.filter(
+      other => other == fault or fault.kind == "short" and other.reads == fault.reads
+    )
+    if alike.size == 1 {
+      details.push("  suspect: {fault.kind} {fault.nets.join(" ")}")
+    } else if alike[0] == fault {
+      details.push("  ambiguous: {alike.size} suspects would each read {fault.reads}")
+      for other in alike {
+        explains_all = misread.all(net => other.nets.has(net.name))
+        note = if explains_all { " (most likely: it explains every misread)" } else { "" }
+        details.push("    short {other.nets.join(" ")}{note}")
+      }
+    }
+  }
+
+  for net in misread {
+    if not suspects.any(fault => fault.nets.has(net.name)) {
+      details.push("  unexplained: {net.name}")
+    }
+  }
+
+  details
+}
+
+// With so few codes and nets, faults often alias each other.
+type Code = Int where 0 <= it <= 6
+type Slot = Int where 0 <= it <= 6
+type Stretch = Int where 1 <= it <= 42
+type Harm = short(Slot, Slot) | open(Slot) | reads(Slot, Code) | not_captured(Slot)
+
+// Repeats each of three bits, for patterns of up to 126 vectors.
+fn stretched(bits: Int, stretch: Int) -> Text {
+  bits.to_radix(2, 3).char_list().map(digit => "{digit}".repeat(stretch)).join("")
+}
+
+test "the report matches a plain model" (
+  wanted_codes: [Code; 7],
+  stretch: Stretch,
+  harms: List<Harm>,
+) with scenarios {
+  var nets = Set.of(wanted_codes).keys().map(code => {
+    ModelNet { name: "N{code}", code: stretched(code, stretch), capture: stretched(code, stretch) }
+  })
+
+  count = nets.size
+  for harm in harms {
+    match harm {
+      :short(a, b) => {
+        reads = and_of(nets[a % count].code, nets[b % count].code)
+        nets[a % count].capture = reads
+        nets[b % count].capture = reads
+      }
+      :open(at) => nets[at % count].capture = stretched(7, stretch)
+      :reads(at, bits) => nets[at % count].capture = stretched(bits, stretch)
+      :not_captured(at) => nets[at % count].capture = none
+    }
+  }
+
+  captures = nets.filter_map(net => net.capture.map(capture => "{net.name} {capture}\n"))
+  with_tool(() => {
+    _ = run_command("load s", input: nets.map(net => "{net.name} {net.code}\n").join(""))
+    record_board("B1", captures.reversed().join(""))
+    result = run_command("diagnose s B1")
+    if captures.is_empty() {
+      expect result == refusal("B1 has no captures")
+    } else {
+      expect run_command("show s B1").stdout == captures.join("")
+      expect result.stdout.lines()[1..].join("\n") == model_details(nets).join("\n")
+      expect result.exit_code == if nets.all(net => net.capture == net.code) { 0 } else { 1 }
+    }
+  })
+}
