@@ -1,5 +1,8 @@
 // These tests run the real main on a simulated machine.
-import server/scenarios { CommandResult, check_all_or_nothing, check_concurrent, run_command }
+import server/scenarios {
+  CommandResult, HostProcess, becomes_true, check_all_or_nothing, check_concurrent, run_command,
+  start_command,
+}
 
 const codes = "A 0110\nB 0011\nC 0010\nD 1100\n"
 
@@ -158,7 +161,7 @@ test "diagnose exits with 0 only if each board that's named passed" with scenari
 test "a reader that goes away ends the tool with 141" with scenarios {
   with_store(() => {
     record_board("B1", codes)
-    process = scenarios.start_command("diagnose s")
+    process = start_command("diagnose s")
     process.close_output()
     expect process.wait_for_exit(1m) == 141
   })
@@ -271,5 +274,114 @@ test "the report matches a plain model" (
       expect result.stdout.lines()[1..].join("\n") == model_details(nets).join("\n")
       expect result.exit_code == if nets.all(net => net.capture == net.code) { 0 } else { 1 }
     }
+  })
+}
+
+const shorted = "A 0010\nB 0010\nC 0010\nD 1100\n"
+
+// Sends each capture as a station does, and waits for it to be confirmed before the next.
+fn stream_board(name: Str, captures: Str) -> HostProcess {
+  station = start_command("record s {name}")
+  for sent, line in captures.lines() {
+    station.type_text("{line}\n")
+    _ = becomes_true(
+      1m,
+      () => station.stdout().count("\n") > sent or station.exit_code() is not none,
+    )
+  }
+
+  station
+}
+
+test "a power loss mid-board keeps each confirmed capture, and the report" with scenarios {
+  with_store(() => {
+    station = stream_board("B1", "A 0010\nB 0010\n")
+    expect station.stdout() == "saved A\nsaved B\n"
+    before = run_command("diagnose s")
+    expect before.stdout.contains("suspect: short A B")
+
+    scenarios.power_loss()
+    expect run_command("diagnose s") == before
+    record_board("B1", shorted)
+    expect run_command("show s B1").stdout == shorted
+  })
+}
+
+test "whatever fails, no confirmed capture is lost and no report changes" with scenarios {
+  with_store(() => {
+    record_board("B0", shorted)
+    finished_report = run_command("diagnose s B0").stdout
+    if each(false, true) { record_board("B1", "A 0010\n") }
+
+    confirmed = simulate(() => {
+      station = stream_board("B1", shorted)
+      station.close_input()
+      _ = station.wait_for_exit(10m)
+      station.stdout().count("\n")
+    })
+
+    before = run_command("diagnose s")
+    scenarios.power_loss()
+    expect run_command("diagnose s") == before
+    expect before.stdout.starts_with(finished_report)
+
+    kept = run_command("show s B1").stdout
+    expect shorted.starts_with(kept) and kept.count("\n") >= confirmed
+
+    // The station starts the board again, and it ends as if nothing had happened.
+    record_board("B1", shorted)
+    scenarios.power_loss()
+    expect run_command("diagnose s B1").stdout == finished_report.replace("B0", "B1")
+  })
+}
+
+test "whatever fails, captures that arrive together are saved together" with scenarios {
+  with_store(() => {
+    if each(false, true) { record_board("B1", "A 0010\n") }
+
+    // The log's note of its length is written after the last confirmation, and holds no captures.
+    check_all_or_nothing("record s B1", input: shorted, reads: ["diagnose s"], ignored_files: [
+      "s/boards/B1/captures.end",
+    ])
+  })
+}
+
+table Concurrent | arguments: Str  | input: Str {
+  record         | "record s B1"   | "B 0010\nC 0010\n"
+  conflicting    | "record s B1"   | "B 0011\n"
+  new_board      | "record s B2"   | "A 1111\n"
+  diagnose       | "diagnose s B1" | ""
+}
+
+test "two commands at once act as if one ran after the other" with scenarios {
+  first = each(Concurrent.all)
+  second = each(Concurrent.all)
+  with_store(() => {
+    record_board("B1", "A 0010\n")
+    check_concurrent(
+      first.arguments,
+      second.arguments,
+      reads: ["diagnose s"],
+      busy: ["another run is recording this board"],
+      first_input: first.input,
+      second_input: second.input,
+    )
+  })
+}
+
+test "a report that's made while a board is recorded isn't taken back by a power loss"
+    with scenarios {
+  with_store(() => {
+    record_board("B1", "A 0010\n")
+    seen = simulate(only: [], () => {
+      station = start_command("record s B1")
+      station.type_text("B 0010\n")
+      result = run_command("show s B1")
+      scenarios.power_loss()
+      result
+    })
+
+    expect seen.exit_code == 0
+    expect run_command("show s B1").stdout.starts_with(seen.stdout)
   })
 }
