@@ -323,7 +323,7 @@ test "whatever fails, no confirmed capture is lost and no report changes" with s
     before = run_command("diagnose s")
     scenarios.power_loss()
     expect run_command("diagnose s") == before
-    expect before.stdout.starts_with(finished_report)
+    expect before.stdout.starts_with(finished_report) and before.stderr == ""
 
     kept = run_command("show s B1").stdout
     expect shorted.starts_with(kept) and kept.count("\n") >= confirmed
@@ -383,5 +383,42 @@ test "a report that's made while a board is recorded isn't taken back by a power
 
     expect seen.exit_code == 0
     expect run_command("show s B1").stdout.starts_with(seen.stdout)
+  })
+}
+
+type Damage = flip(position: u16, bit: u8) | cut(position: u16) | remove
+
+test "a damaged log is reported, and spares the other boards" (damage: Damage) with scenarios {
+  with_store(() => {
+    record_board("B1", "A 0010\nB 0010\n")
+    record_board("B1", shorted)
+    record_board("B2", codes)
+
+    // The records end with the last capture's. What follows them is padding.
+    path = "s/boards/B1/captures.0"
+    var log = scenarios.read_file_bytes(path) else panic("it was recorded")
+    records_size = log.find_last('D') else panic("D was captured")
+    match damage {
+      :flip(position, bit) => log[Int(position) % records_size] ^= 1 << (bit % 8)
+      :cut(position) => log.truncate(Int(position) % records_size)
+      :remove => {}
+    }
+
+    if damage is :remove { scenarios.remove_file(path) } else { scenarios.write_file(path, log) }
+    expect run_command("diagnose s")
+      == CommandResult { ..refusal("B1: the board's captures are damaged"), stdout: "B2: pass\n" }
+
+    retry = run_command("record s B1", input: shorted)
+    expect retry.exit_code == 2 and retry.stderr.ends_with("the board's captures are damaged\n")
+  })
+}
+
+test "a full disk confirms nothing, and reports can still be read" with scenarios {
+  with_store(() => {
+    record_board("B1", codes)
+    scenarios.set_disk_fault(:full)
+    result = run_command("record s B2", input: codes)
+    expect result.exit_code == 2 and result.stdout == ""
+    expect run_command("diagnose s") == CommandResult { stdout: "B1: pass\n" }
   })
 }

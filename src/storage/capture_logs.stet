@@ -85,15 +85,24 @@ fn save(take captures: List<NetPattern>) {
 // Returns the board's captures, of which there are none if it was never recorded.
 pub fn read(store: Store, name: Str) -> Board {
   folder = board_folder(store, name)
+  if not has_contents(folder) { return Board.new(store.netlist) }
+
   var board = Board.new(store.netlist)
   wal.read(folder, log_name, saved => replay(edit board, store.netlist, saved)) catch e {
-    if e.cause is not :missing { fail_to_open(e) }
+    fail_to_open(e)
   }
 
   // A recorder may have written captures and not yet synced them. Nothing may be reported that a
   // power loss could take back.
-  if board.captured_count() > 0 { io.sync_tree(folder) }
+  io.sync_tree(folder)
   board
+}
+
+// A log's files are all made before any is written. So if one has contents and another is missing,
+// that's damage, and not a board whose first run was cut short.
+fn has_contents(folder: Path) -> Bool {
+  files = io.list(folder) catch io.Error { reason: :missing, .. } { return false }
+  files.any(file => file.stat.size > 0)
 }
 
 // Returns the names in order. A board may have no captures, if its first run saved none.
@@ -119,7 +128,7 @@ fn replay(edit board: Board, netlist: Netlist, saved: [u8]) -> Bool {
 
 fn fail_to_open(e: error.Error) -> never {
   match e.cause {
-    :damaged => fail LogError.damaged
+    :damaged | :missing => fail LogError.damaged
     :busy => fail LogError.busy
     else => fail e
   }
