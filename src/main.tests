@@ -358,11 +358,12 @@ test "two commands at once act as if one ran after the other" with scenarios {
   second = each(Concurrent.all)
   with_store(() => {
     record_board("B1", "A 0010\n")
+    has_reader = first is :diagnose or second is :diagnose
     check_concurrent(
       first.arguments,
       second.arguments,
       reads: ["diagnose s"],
-      busy: ["another run is recording this board"],
+      busy: if has_reader { [] } else { ["another run is recording this board"] },
       first_input: first.input,
       second_input: second.input,
     )

@@ -2,6 +2,7 @@
 // of recording a board doesn't grow with the store, and damage to one log spares the other boards.
 pub module
 
+import backoff
 import bytes { Bytes }
 import error
 import io
@@ -87,14 +88,25 @@ pub fn read(store: Store, name: Str) -> Board {
   folder = board_folder(store, name)
   if not has_contents(folder) { return Board.new(store.netlist) }
 
-  var board = Board.new(store.netlist)
-  wal.read(folder, log_name, saved => replay(edit board, store.netlist, saved)) catch e {
+  // A read is busy if a recorder changed the log under it, as one does when it starts.
+  board = backoff.retry(
+    () => read_once(folder, store.netlist),
+    should_retry: e => e.cause is :busy,
+    max_attempts: 10,
+    first_delay: 10ms,
+  ) catch e {
     fail_to_open(e)
   }
 
   // A recorder may have written captures and not yet synced them. Nothing may be reported that a
   // power loss could take back.
   io.sync_tree(folder)
+  board
+}
+
+fn read_once(folder: Path, netlist: Netlist) -> Board {
+  var board = Board.new(netlist)
+  wal.read(folder, log_name, saved => replay(edit board, netlist, saved))
   board
 }
 
