@@ -22,6 +22,15 @@ printf 'A 0110\nB 0011\nC 0010\nD 1100\n' > nets
 expect_exit 0 "$PROGRAM" load store nets
 expect_text out 'loaded 4 nets, 4 vectors'
 
+expect_exit 0 "$PROGRAM" record store good nets
+expect_exit 0 "$PROGRAM" diagnose store
+expect_text out 'good: pass'
+
+printf 'A 0110\nB 1111\nC 0010\nD 1100\n' > captures
+expect_exit 0 "$PROGRAM" record store bad < captures
+expect_exit 1 "$PROGRAM" diagnose store
+expect_text out 'suspect: open B'
+
 expect_exit 2 "$PROGRAM" load store missing
 expect_text err 'no such file or folder'
 

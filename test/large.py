@@ -1,0 +1,51 @@
+#!/usr/bin/env python3
+# Runs boards of 100,000 nets and 128 vectors through each command, and a dead board whose suspects
+# number in the hundreds of thousands.
+import itertools
+import os
+import random
+import subprocess
+
+PROGRAM = os.environ["PROGRAM"]
+NET_COUNT = 100_000
+
+
+def run(*arguments, text="", exit_code=0):
+    result = subprocess.run([PROGRAM, *arguments], input=text, capture_output=True, text=True)
+    assert result.returncode == exit_code, result.stderr
+    return result.stdout
+
+
+def lines(patterns, vectors):
+    return "".join(f"N{net} {bits:0{vectors}b}\n" for net, bits in enumerate(patterns))
+
+
+def details(store, board, captures, exit_code):
+    """Records the board, and returns its report without the summary and the misreads."""
+    assert run("record", store, board, text=captures).count("\n") == captures.count("\n")
+    assert run("show", store, board) == captures
+    report = run("diagnose", store, board, exit_code=exit_code).splitlines()
+    return [line.strip() for line in report[1:] if ", expected " not in line]
+
+
+random.seed(1)
+codes = [random.getrandbits(128) for _ in range(NET_COUNT)]
+run("load", "wide", text=lines(codes, 128))
+assert details("wide", "good", lines(codes, 128), 0) == []
+
+all_open = lines([2**128 - 1] * NET_COUNT, 128)
+assert details("wide", "open", all_open, 1) == [f"suspect: open N{net}" for net in range(NET_COUNT)]
+
+in_pairs = lines([codes[net] & codes[net ^ 1] for net in range(NET_COUNT)], 128)
+assert details("wide", "pairs", in_pairs, 1) == [
+    f"suspect: short N{net} N{net + 1}" for net in range(0, NET_COUNT, 2)
+]
+
+# Each net's code is its number, and every net reads as zero.
+numbers = range(2**12 - 1)
+run("load", "counting", text=lines(numbers, 12))
+shorts = [f"short N{a} N{b}" for a, b in itertools.combinations(numbers, 2) if a & b == 0]
+assert details("counting", "dead", lines([0] * len(numbers), 12), 1) == [
+    f"ambiguous: {len(shorts)} suspects would each read {'0' * 12}",
+    *shorts,
+]
