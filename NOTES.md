@@ -25,3 +25,23 @@
    ambiguous.
 6. A board's report after a crash is the same as it was before.
 7. Damaged files are reported, and never turned into a diagnosis.
+
+## Other rules
+- A store keeps its first netlist. Loading it again succeeds, and loading another is refused, even if
+  only the order of the nets differs.
+- A net's name is one printable word, and case matters. A comment's `#` has to stand alone, so
+  `#RESET` is a name.
+- A board's name is its folder's, so it's printable, has no slash and isn't `.` or `..`.
+- Captures may come in any order. Sending one again is confirmed again, and changes nothing.
+- `record` stops at the first line that it refuses, and the lines before that stay saved. Going on
+  could mix a retest's captures with the first test's.
+- Only one run may record a board at a time, and a second is refused. Different boards may be
+  recorded at once.
+- Starting a new board prints a line on standard error, which says that its log was created.
+- A board with no captures isn't listed, and it's an error to name one.
+- A partly captured board is diagnosed from the nets that it has, and a short is only a suspect once
+  both of its nets are captured. The board is `incomplete` unless a net has misread.
+- Several opens aren't ambiguous, though they all read as ones, since each has its own net.
+- Boards are reported in the order given, or else by name, byte by byte.
+- A damaged board is reported on standard error and can't be recorded. The others are still
+  diagnosed, and the exit code is 2.
