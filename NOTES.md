@@ -25,6 +25,7 @@
    ambiguous.
 6. A board's report after a crash is the same as it was before.
 7. Damaged files are reported, and never turned into a diagnosis.
+8. A board is only diagnosed against the netlist that it was recorded against.
 
 ## Other rules
 - A store keeps its first netlist. Loading it again succeeds, and loading another is refused, even if

@@ -423,3 +423,55 @@ test "a full disk confirms nothing, and reports can still be read" with scenario
     expect run_command("diagnose s") == CommandResult { stdout: "B1: pass\n" }
   })
 }
+
+// Each differs from `codes` in one way: a code, a name, a net, the order or the number of vectors.
+const other_netlists: List<Text> = [
+  "A 0100\nB 0011\nC 0010\nD 1100\n",
+  "A 0110\nB 0011\nC 0010\nD 1101\n",
+  "A 0110\nB 0011\nC 0010\nE 1100\n",
+  "A 0110\n",
+  "A 0110\nB 0011\nC 0010\nD 1100\nE 0001\n",
+  "B 0011\nA 0110\nC 0010\nD 1100\n",
+  "A 00110\nB 00011\nC 00010\nD 01100\n",
+]
+
+fn copy_file(from: Str, to: Str) {
+  scenarios.write_file(to, scenarios.read_file_bytes(from) else panic("there's no such file"))
+}
+
+test "a board is never read or recorded against another netlist" with scenarios {
+  with_store(() => {
+    record_board("B1", "A 0100\n")
+    expect run_command("load other", input: each(other_netlists)).exit_code == 0
+    copy_file("other/netlist", "s/netlist")
+
+    message = "the board was recorded against a different netlist"
+    expect run_command("diagnose s") == refusal("B1: {message}")
+    expect run_command("show s B1") == refusal(message)
+    expect run_command("record s B1", input: "A 0100\n") == refusal(message)
+  })
+}
+
+// The first release saved these, for `codes` and a board on which A and B read 0010.
+const first_release = embed "first_release/"
+
+fn with_first_release_store(scene: fn()) {
+  with_tool(() => {
+    for (name, contents) in first_release {
+      scenarios.write_file(
+        if name == "netlist" { "s/netlist" } else { "s/boards/B1/{name}" },
+        contents,
+      )
+    }
+
+    scene()
+  })
+}
+
+test "a store from the first release is still read and added to" with scenarios {
+  with_first_release_store(() => {
+    expect run_command("show s B1") == CommandResult { stdout: "A 0010\nB 0010\n" }
+    record_board("B1", shorted)
+    expect run_command("show s B1") == CommandResult { stdout: shorted }
+  })
+}

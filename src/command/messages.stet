@@ -61,6 +61,7 @@ fn of_log(failure: LogError) -> Text {
   match failure {
     :refused(net, refusal) => of_capture(net, refusal)
     :damaged => "the board's captures are damaged"
+    :other_netlist => "the board was recorded against a different netlist"
     :busy => "another run is recording this board"
     :not_saved => "the disk didn't confirm the last captures, so send them again"
   }

@@ -8,14 +8,17 @@ import error
 import io
 import tasks
 import decode/boards { Board, CaptureRefusal }
-import decode/netlists { NetPattern, Netlist }
+import decode/netlists { NetPattern }
 import server/wal
-import ./stores { Store }
+import ./stores { Fingerprint, Store }
 
-pub type LogError = refused(net: Text, CaptureRefusal) | damaged | busy | not_saved
+pub type LogError = refused(net: Text, CaptureRefusal) | damaged | other_netlist | busy | not_saved
 
 // A record of the log, which holds the captures that shared one sync.
-data Batch { captures: List<NetPattern> }
+data Batch {
+  captures: List<NetPattern>,
+  netlist: Fingerprint? = none,  // The first release didn't save this.
+}
 
 Batch is Bytes { is_saved = true }
 
@@ -32,21 +35,22 @@ pub fn record<E>(
   // This also syncs the store's folder, so that no capture can outlast the netlist.
   io.make_folders("{store.folder}/boards")
 
-  var board = Board.new(store.netlist)
-  var log = wal.open(board_folder(store, name), log_name, saved => {
-    replay(edit board, store.netlist, saved)
-  }) catch e {
+  var replay = Replay.new(store)
+  var log = wal.open(
+    board_folder(store, name),
+    log_name,
+    saved => replay.add(store, saved),
+  ) catch e {
     fail_to_open(e)
   }
 
+  var board = replay.into_board()
   log.disable_checkpoints()
   with wal.Wal = edit log {
     // Canceling the writer closes the log and notes its length, so that a lost end is noticed.
     tasks.cancel_when(
       () => {
-        while next_batch() is some(batch) {
-          record_batch(edit board, store.netlist, batch, confirm)
-        }
+        while next_batch() is some(batch) { record_batch(edit board, store, batch, confirm) }
       },
       () => wal.run_writer(_ => false, _ => false),
     )
@@ -55,13 +59,13 @@ pub fn record<E>(
 
 fn record_batch<E>(
   edit board: Board,
-  netlist: Netlist,
+  store: Store,
   batch: [NetPattern],
   confirm: fn([NetPattern]) fails E,
 ) {
   var fresh = List<NetPattern>(), accepted: Size = 0, refusal: LogError? = none
   for entry in batch {
-    is_new = board.add(netlist, entry) catch e {
+    is_new = board.add(store.netlist, entry) catch e {
       refusal = :refused(entry.net, e)
       break
     }
@@ -70,16 +74,19 @@ fn record_batch<E>(
     accepted += 1
   }
 
-  save(fresh)
+  save(store, fresh)
   confirm(batch[..accepted])
   if refusal is some(failure) { fail failure }
 }
 
 // Waits even if there's nothing new, since what was replayed after a crash may not be durable yet.
-fn save(take captures: List<NetPattern>) {
+fn save(store: Store, take captures: List<NetPattern>) {
   claim if succeeds { last wal.wait_synced returned true }
 
-  if not captures.is_empty() { _ = wal.write(bytes.encode(Batch { captures })) }
+  if not captures.is_empty() {
+    _ = wal.write(bytes.encode(Batch { captures, netlist: store.fingerprint }))
+  }
+
   if not wal.wait_synced(wal.last_seq()) { fail LogError.not_saved }
 }
 
@@ -89,8 +96,8 @@ pub fn read(store: Store, name: Str) -> Board {
   if not has_contents(folder) { return Board.new(store.netlist) }
 
   // A read is busy if a recorder changed the log under it, as one does when it starts.
-  board = backoff.retry(
-    () => read_once(folder, store.netlist),
+  replay = backoff.retry(
+    () => read_once(folder, store),
     should_retry: e => e.cause is :busy,
     max_attempts: 10,
     first_delay: 10ms,
@@ -101,13 +108,13 @@ pub fn read(store: Store, name: Str) -> Board {
   // A recorder may have written captures and not yet synced them. Nothing may be reported that a
   // power loss could take back.
   io.sync_tree(folder)
-  board
+  replay.into_board()
 }
 
-fn read_once(folder: Path, netlist: Netlist) -> Board {
-  var board = Board.new(netlist)
-  wal.read(folder, log_name, saved => replay(edit board, netlist, saved))
-  board
+fn read_once(folder: Path, store: Store) -> Replay {
+  var replay = Replay.new(store)
+  wal.read(folder, log_name, saved => replay.add(store, saved))
+  replay
 }
 
 // A log's files are all made before any is written. So if one has contents and another is missing,
@@ -128,14 +135,29 @@ pub fn board_names(store: Store) -> List<Text> {
 
 fn board_folder(store: Store, name: Str) -> Path { "{store.folder}/boards/{name}" }
 
-// Returns false if the record isn't one that `record` could have written for this netlist.
-fn replay(edit board: Board, netlist: Netlist, saved: [u8]) -> Bool {
+// What a log's records have added up to so far.
+type Replay { board: Board, has_other_netlist: Bool = false }
+
+fn Replay.new(store: Store) -> Replay { Replay { board: Board.new(store.netlist) } }
+
+// Returns false if the record isn't one that `record` could have written.
+fn Replay.add(edit self, store: Store, saved: [u8]) -> Bool {
   batch = bytes.try_decode<Batch>(saved) else return false
+  if batch.netlist is some(fingerprint) and fingerprint != store.fingerprint {
+    @has_other_netlist = true
+    return true
+  }
+
   for entry in batch.captures {
-    _ = board.add(netlist, entry) catch _ { return false }
+    _ = @board.add(store.netlist, entry) catch _ { return false }
   }
 
   true
+}
+
+fn Replay.into_board(take self) -> Board {
+  if @has_other_netlist { fail LogError.other_netlist }
+  @board
 }
 
 fn fail_to_open(e: error.Error) -> never {

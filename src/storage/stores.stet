@@ -4,9 +4,17 @@ pub module
 import bytes { Bytes }
 import crc
 import io
+import sha256
 import decode/netlists { NetPattern, Netlist }
 
-pub type Store { internal folder: Path, pub readonly netlist: Netlist }
+// Tells one netlist from another.
+internal type Fingerprint = [u8; 32]
+
+pub type Store {
+  internal folder: Path,
+  pub readonly netlist: Netlist,
+  internal fingerprint: Fingerprint,
+}
 
 pub type StoreError = no_netlist | other_netlist | damaged_netlist
 
@@ -34,7 +42,24 @@ pub fn open(folder: Path) -> Store {
     fail StoreError.no_netlist
   }
 
-  Store { folder, netlist: decode(saved) else fail StoreError.damaged_netlist }
+  Store.new(folder, decode(saved) else fail StoreError.damaged_netlist)
+}
+
+internal fn Store.new(folder: Path, take netlist: Netlist) -> Store {
+  fingerprint = fingerprint_of(netlist)
+  Store { folder, netlist, fingerprint }
+}
+
+// Fingerprints are saved, so this mustn't change, even if the netlist's file format does.
+fn fingerprint_of(netlist: Netlist) -> Fingerprint {
+  var described: List<u8> = [u8(netlist.vectors)]
+  for net in netlist.nets {
+    described.put_be64(u64(net.name.size))
+    described.extend(net.name)
+    described.extend(net.code.be_bytes())
+  }
+
+  sha256.sha256(described)
 }
 
 fn encode(netlist: Netlist) -> List<u8> {

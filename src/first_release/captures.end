@@ -1,0 +1,3 @@
+
+502448965 89 3 1 15
+
