@@ -13,6 +13,11 @@
 3. **What is a retest?** The spec keeps every capture, and has one diagnosis for each board. So a
    saved capture is never replaced, and a repaired board is recorded under a new name, such as
    `SN1042.2`.
+4. **May a store that has lost its netlist take one on trust?** Logs from the first release don't
+   say which netlist they were recorded against, and a damaged log can't. If a store has only such
+   boards, `load` refuses every netlist, since the wrong one could pass a bad board. Someone who's
+   sure can load it into a new store and copy that store's `netlist` file, which nothing can check
+   against those boards.
 
 ## Rules that must always hold
 1. Once the station is told that a capture is saved, it's never lost or changed, even if the power
@@ -29,7 +34,8 @@
 
 ## Other rules
 - A store keeps its first netlist. Loading it again succeeds, and loading another is refused, even if
-  only the order of the nets differs.
+  only the order of the nets differs. That holds after the `netlist` file is removed, unless no
+  board has any captures.
 - A net's name is one printable word, and case matters. A comment's `#` has to stand alone, so
   `#RESET` is a name.
 - A board's name is its folder's, so it's printable, has no slash and isn't `.` or `..`.

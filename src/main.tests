@@ -475,3 +475,47 @@ test "a store from the first release is still read and added to" with scenarios 
     expect run_command("show s B1") == CommandResult { stdout: shorted }
   })
 }
+
+test "a store that has lost its netlist takes only the one that its boards had" with scenarios {
+  with_store(() => {
+    record_board("B1", each("A 0100\n", "A 0110\n", shorted))
+    before = run_command("diagnose s")
+    scenarios.remove_file("s/netlist")
+
+    for netlist in other_netlists {
+      expect run_command("load s", input: netlist)
+        == refusal("B1 was recorded against a different netlist, so load this one into a new store")
+    }
+
+    expect run_command("diagnose s") == refusal("no netlist has been loaded into this store")
+    expect run_command("load s nets").exit_code == 0
+    expect run_command("diagnose s") == before
+  })
+}
+
+test "a store that has lost its netlist and has no captures takes any" with scenarios {
+  with_store(() => {
+    record_board("B1", "")
+    scenarios.remove_file("s/netlist")
+    expect run_command("load s", input: "X 01\n").exit_code == 0
+  })
+}
+
+test "a lost netlist isn't taken on trust if no board can vouch for it" with scenarios {
+  with_first_release_store(() => {
+    if each(false, true) { scenarios.remove_file("s/boards/B1/captures.0") }
+    before = run_command("diagnose s B1")
+    scenarios.remove_file("s/netlist")
+
+    result = run_command("load s", input: each(codes, other_netlists[0], "X 01\n"))
+    expect result.exit_code == 2 and result.stderr.contains("no board shows which netlist")
+
+    // That message's advice works, and then one new board is enough to vouch for the netlist.
+    _ = run_command("load other nets")
+    copy_file("other/netlist", "s/netlist")
+    record_board("B2", codes)
+    scenarios.remove_file("s/netlist")
+    expect run_command("load s nets").exit_code == 0
+    expect run_command("diagnose s B1") == before
+  })
+}

@@ -26,7 +26,7 @@ fn is_board_name(name: Str) -> Bool {
 
 pub fn load(folder: Path, take input: io.Reader) {
   netlist = read_netlist(input)
-  stores.create(folder, netlist)
+  stores.create(folder, netlist, store => capture_logs.check_netlist(store))
   nets = netlist.nets.size.with_noun("net", "nets")
   io.write_stdout("loaded {nets}, {netlist.vectors.with_noun("vector", "vectors")}\n")
 }

@@ -10,7 +10,7 @@ import tasks
 import decode/boards { Board, CaptureRefusal }
 import decode/netlists { NetPattern }
 import server/wal
-import ./stores { Fingerprint, Store }
+import ./stores { Fingerprint, Store, StoreError }
 
 pub type LogError = refused(net: Text, CaptureRefusal) | damaged | other_netlist | busy | not_saved
 
@@ -91,9 +91,29 @@ fn save(store: Store, take captures: List<NetPattern>) {
 }
 
 // Returns the board's captures, of which there are none if it was never recorded.
-pub fn read(store: Store, name: Str) -> Board {
+pub fn read(store: Store, name: Str) -> Board { read_log(store, name).into_board() }
+
+// Fails unless the boards show that the store's netlist is the one that they were recorded against,
+// or there are no captures to tell.
+pub fn check_netlist(store: Store) {
+  var has_captures = false, is_vouched_for = false
+  for name in board_names(store) {
+    replay = read_log(store, name) catch LogError.damaged {
+      has_captures = true
+      continue
+    }
+
+    if replay.has_other_netlist { fail StoreError.board_has_other_netlist(name) }
+    if replay.has_this_netlist { is_vouched_for = true }
+    if replay.board.captured_count() > 0 { has_captures = true }
+  }
+
+  if has_captures and not is_vouched_for { fail StoreError.unknown_netlist }
+}
+
+fn read_log(store: Store, name: Str) -> Replay {
   folder = board_folder(store, name)
-  if not has_contents(folder) { return Board.new(store.netlist) }
+  if not has_contents(folder) { return Replay.new(store) }
 
   // A read is busy if a recorder changed the log under it, as one does when it starts.
   replay = backoff.retry(
@@ -108,7 +128,7 @@ pub fn read(store: Store, name: Str) -> Board {
   // A recorder may have written captures and not yet synced them. Nothing may be reported that a
   // power loss could take back.
   io.sync_tree(folder)
-  replay.into_board()
+  replay
 }
 
 fn read_once(folder: Path, store: Store) -> Replay {
@@ -136,7 +156,7 @@ pub fn board_names(store: Store) -> List<Text> {
 fn board_folder(store: Store, name: Str) -> Path { "{store.folder}/boards/{name}" }
 
 // What a log's records have added up to so far.
-type Replay { board: Board, has_other_netlist: Bool = false }
+type Replay { board: Board, has_this_netlist: Bool = false, has_other_netlist: Bool = false }
 
 fn Replay.new(store: Store) -> Replay { Replay { board: Board.new(store.netlist) } }
 
@@ -148,6 +168,7 @@ fn Replay.add(edit self, store: Store, saved: [u8]) -> Bool {
     return true
   }
 
+  if batch.netlist is not none { @has_this_netlist = true }
   for entry in batch.captures {
     _ = @board.add(store.netlist, entry) catch _ { return false }
   }

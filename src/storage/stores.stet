@@ -16,7 +16,12 @@ pub type Store {
   internal fingerprint: Fingerprint,
 }
 
-pub type StoreError = no_netlist | other_netlist | damaged_netlist
+pub type StoreError =
+  | no_netlist
+  | other_netlist
+  | damaged_netlist
+  | board_has_other_netlist(board: Text)
+  | unknown_netlist  // The store has lost its netlist, and no board's log says which it was.
 
 // The file `netlist` is this, followed by its CRC-32.
 data SavedNetlist { entries: List<NetPattern> }
@@ -26,9 +31,13 @@ SavedNetlist is Bytes { is_saved = true }
 const checksum_size = 4
 
 // Makes a store for the netlist. If there's one already, it has to have this same netlist, because
-// another would change what the saved captures mean.
-pub fn create(folder: Path, netlist: Netlist) {
+// another would change what the saved captures mean. If the folder has no netlist, it may still
+// have boards, so `check_boards` is first shown the store that would result, and fails to refuse
+// it.
+pub fn create<E>(folder: Path, netlist: Netlist, check_boards: fn(Store) fails E) {
   io.make_folders(folder)
+  if not io.exists("{folder}/netlist") { check_boards(Store.new(folder, netlist)) }
+
   io.save_new("{folder}/netlist", encode(netlist)) catch io.Error { reason: :exists, .. } {
     if open(folder).netlist.entries() != netlist.entries() { fail StoreError.other_netlist }
 
