@@ -1,4 +1,5 @@
 // These tests run the real main on a simulated machine.
+import io
 import server/scenarios {
   CommandResult, HostProcess, becomes_true, check_all_or_nothing, check_concurrent, run_command,
   start_command,
@@ -414,6 +415,123 @@ test "a damaged log is reported, and spares the other boards" (damage: Damage) w
   })
 }
 
+type FileDamage = spared | emptied | shortened | zeroed | removed
+
+fn damage_file(path: Str, damage: FileDamage) {
+  contents = scenarios.read_file_bytes(path) else panic("there's no such file")
+  unpadded_size = (contents.find_last_where(byte => byte != 0) else 0) + 1
+  match damage {
+    :spared => {}
+    :emptied => scenarios.write_file(path, "")
+    :shortened => scenarios.write_file(path, contents[..unpadded_size * 2 / 3])
+    :zeroed => scenarios.write_file(path, List.filled(contents.size, u8(0)))
+    :removed => scenarios.remove_file(path)
+  }
+}
+
+const log_files: List<Text> = [
+  "s/boards/B1/captures.0",
+  "s/boards/B1/captures.1",
+  "s/boards/B1/captures.end",
+]
+
+// Only the last capture shows that this board is bad.
+const open_d = "A 0110\nB 0011\nC 0010\nD 1111\n"
+
+fn expect_damaged(name: Str) {
+  message = "the board's captures are damaged"
+  expect run_command("diagnose s") == refusal("{name}: {message}")
+  expect run_command("show s {name}") == refusal(message)
+
+  retest = run_command("record s {name}", input: codes)
+  expect retest.exit_code == 2 and retest.stdout == "" and retest.stderr.ends_with("{message}\n")
+  expect run_command("diagnose s") == refusal("{name}: {message}")
+}
+
+test "damage to any mix of a log's files is reported, unless it spares every capture"
+    with scenarios {
+  with_store(() => {
+    // Recovery from a power loss copies the records from captures.0 to captures.1.
+    has_recovered = each(false, true)
+    if has_recovered {
+      _ = stream_board("B1", "A 0110\n")
+      scenarios.power_loss()
+    }
+
+    station = stream_board("B1", open_d)
+    station.close_input()
+    expect station.wait_for_exit(1m) == 0
+    before = run_command("diagnose s")
+    expect before.stdout.contains("suspect: open D")
+
+    damages = [each(FileDamage.all), each(FileDamage.all), each(FileDamage.all)]
+    for at, path in log_files { damage_file(path, damages[at]) }
+    has_records = damages[if has_recovered { 1 } else { 0 }] is :spared
+    has_other_half = damages[if has_recovered { 0 } else { 1 }] is not :removed
+    if has_records and has_other_half {
+      expect run_command("diagnose s") == before
+    } else {
+      expect_damaged("B1")
+    }
+  })
+}
+
+type Ending = cut_off_at_once | cut_off_later | bad_line | refused_capture
+
+test "a board whose files are all emptied or lost is reported, however its run ended"
+    with scenarios {
+  with_store(() => {
+    ending = each(Ending.all)
+    _ = stream_board("B1", match ending {
+      :cut_off_at_once => "D 1111\n"
+      :cut_off_later => open_d
+      :bad_line => "{open_d}E\n"
+      :refused_capture => "{open_d}E 0001\n"
+    })
+
+    scenarios.power_loss()
+    damage = each(FileDamage.emptied, :removed)
+    for path in log_files {
+      if scenarios.read_file_bytes(path) is not none { damage_file(path, damage) }
+    }
+
+    if each(false, true) { damage_file("s/receipts/B1", :emptied) }
+    expect_damaged("B1")
+  })
+}
+
+test "a log's lost end is noticed after a run that stopped at a bad line" with scenarios {
+  with_store(() => {
+    expect stream_board("B1", "{open_d}{each("E", "E 0001")}\n").wait_for_exit(1m) == 2
+    damage_file("s/boards/B1/captures.0", :shortened)
+    damage_file("s/boards/B1/captures.end", :emptied)
+    expect_damaged("B1")
+  })
+}
+
+test "a board whose folder is gone is reported" with scenarios {
+  with_store(() => {
+    record_board("B1", open_d)
+    scenarios.main_host().run_function(() => io.remove_tree(each("s/boards/B1", "s/boards")))
+    expect_damaged("B1")
+  })
+}
+
+test "a damaged receipt is reported, and a missing one is made again" with scenarios {
+  with_store(() => {
+    record_board("B1", open_d)
+    before = run_command("diagnose s")
+    receipt = scenarios.read_file_bytes("s/receipts/B1")
+    damage_file("s/receipts/B1", each(FileDamage.emptied, :shortened, :zeroed))
+    expect_damaged("B1")
+
+    scenarios.remove_file("s/receipts/B1")
+    expect run_command("diagnose s") == before
+    record_board("B1", "A 0110\n")
+    expect scenarios.read_file_bytes("s/receipts/B1") == receipt
+  })
+}
+
 test "a full disk confirms nothing, and reports can still be read" with scenarios {
   with_store(() => {
     record_board("B1", codes)
@@ -517,5 +635,12 @@ test "a lost netlist isn't taken on trust if no board can vouch for it" with sce
     scenarios.remove_file("s/netlist")
     expect run_command("load s nets").exit_code == 0
     expect run_command("diagnose s B1") == before
+  })
+}
+
+test "a first-release board whose files are all emptied is reported" with scenarios {
+  with_first_release_store(() => {
+    for path in log_files { damage_file(path, :emptied) }
+    expect_damaged("B1")
   })
 }

@@ -80,7 +80,7 @@ pub fn diagnose(folder: Path, named: [BoardName]) -> Outcome {
       continue
     }
 
-    if board.captured_count() == 0 {
+    if board.captured_count == 0 {
       if named.is_empty() { continue }
       messages.print_error("{name} has no captures")
       has_error = true

@@ -44,7 +44,7 @@ internal fn write<E>(
 }
 
 fn summary(netlist: Netlist, board: Board, diagnosis: Diagnosis) -> Text {
-  captured = board.captured_count()
+  captured = board.captured_count
   progress = "{captured} of {netlist.nets.size} nets captured"
   misread = "{diagnosis.misread.size.with_noun("net", "nets")} misread"
   match diagnosis.verdict {

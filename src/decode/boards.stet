@@ -6,7 +6,8 @@ import ./netlists { NetPattern, Netlist }
 import ./patterns { Pattern, VectorCount }
 
 // `captures` has what each net of the netlist read, or none if it hasn't been captured yet.
-pub type Board { pub readonly captures: List<U128?> }
+pub type Board { pub readonly captures: List<U128?>, pub readonly captured_count: Size = 0 }
+  claim @captured_count == @captures.count(capture => capture is not none)
 
 pub type CaptureRefusal =
   | unknown_net
@@ -46,10 +47,9 @@ pub fn Board.add(edit self, netlist: Netlist, entry: NetPattern) -> Bool fails C
   }
 
   @captures[at] = entry.pattern.bits
+  @captured_count += 1
   true
 }
-
-pub fn Board.captured_count(self) -> Size { @captures.count(capture => capture is not none) }
 
 // Returns the captures in the netlist's order.
 pub fn Board.entries(self, netlist: Netlist) -> List<NetPattern> {

@@ -6,7 +6,7 @@ test "captures may come in any order, and more than once" {
   expect board.add(netlist, entry("C=111"))
   expect board.add(netlist, entry("A=001"))
   expect not board.add(netlist, entry("C=111"))
-  expect board.captured_count() == 2
+  expect board.captured_count == 2
   expect board.entries(netlist) == [entry("A=001"), entry("C=111")]
 }
 

@@ -10,6 +10,7 @@ import tasks
 import decode/boards { Board, CaptureRefusal }
 import decode/netlists { NetPattern }
 import server/wal
+import ./receipts { Receipt }
 import ./stores { Fingerprint, Store, StoreError }
 
 pub type LogError = refused(net: Text, CaptureRefusal) | damaged | other_netlist | busy | not_saved
@@ -23,6 +24,8 @@ data Batch {
 Batch is Bytes { is_saved = true }
 
 const log_name = "captures"
+const log_halves: List<Text> = ["captures.0", "captures.1"]
+const closing_note = "captures.end"
 
 // Adds captures to a board until `next_batch` returns none. `confirm` is given each capture once
 // it's durable. If one is refused, those before it are still saved and confirmed.
@@ -32,33 +35,54 @@ pub fn record<E>(
   next_batch: fn() -> List<NetPattern>? fails E,
   confirm: fn([NetPattern]) fails E,
 ) {
-  // This also syncs the store's folder, so that no capture can outlast the netlist.
+  // The second call also syncs the store's folder, so that no capture can outlast the netlist.
+  io.make_folders(receipts.folder(store), durable: false)
   io.make_folders("{store.folder}/boards")
 
+  // This comes first, since opening a log that was emptied would start a new one in its place.
+  folder = board_folder(store, name)
+  var receipt = receipts.read(store, name) else fail LogError.damaged
+  _ = is_started(folder, receipt)
+
   var replay = Replay.new(store)
-  var log = wal.open(
-    board_folder(store, name),
-    log_name,
-    saved => replay.add(store, saved),
-  ) catch e {
+  var log = wal.open(folder, log_name, saved => replay.add(store, saved)) catch e {
     fail_to_open(e)
   }
 
+  replay.check(receipt)
   var board = replay.into_board()
   log.disable_checkpoints()
   with wal.Wal = edit log {
     // Canceling the writer closes the log and notes its length, so that a lost end is noticed.
     tasks.cancel_when(
-      () => {
-        while next_batch() is some(batch) { record_batch(edit board, store, batch, confirm) }
-      },
+      () => record_all(edit board, edit receipt, store, next_batch, confirm),
       () => wal.run_writer(_ => false, _ => false),
     )
   }
 }
 
+fn record_all<E>(
+  edit board: Board,
+  edit receipt: Receipt,
+  store: Store,
+  next_batch: fn() -> List<NetPattern>? fails E,
+  confirm: fn([NetPattern]) fails E,
+) {
+  {
+    while next_batch() is some(batch) {
+      record_batch(edit board, edit receipt, store, batch, confirm)
+    }
+  } catch failure {
+    receipt.save() catch _ {}  // The first failure is the one to report.
+    fail failure
+  }
+
+  receipt.save()
+}
+
 fn record_batch<E>(
   edit board: Board,
+  edit receipt: Receipt,
   store: Store,
   batch: [NetPattern],
   confirm: fn([NetPattern]) fails E,
@@ -75,6 +99,7 @@ fn record_batch<E>(
   }
 
   save(store, fresh)
+  receipt.note(board.captured_count)
   confirm(batch[..accepted])
   if refusal is some(failure) { fail failure }
 }
@@ -105,7 +130,7 @@ pub fn check_netlist(store: Store) {
 
     if replay.has_other_netlist { fail StoreError.board_has_other_netlist(name) }
     if replay.has_this_netlist { is_vouched_for = true }
-    if replay.board.captured_count() > 0 { has_captures = true }
+    if replay.board.captured_count > 0 { has_captures = true }
   }
 
   if has_captures and not is_vouched_for { fail StoreError.unknown_netlist }
@@ -113,7 +138,10 @@ pub fn check_netlist(store: Store) {
 
 fn read_log(store: Store, name: Str) -> Replay {
   folder = board_folder(store, name)
-  if not has_contents(folder) { return Replay.new(store) }
+
+  // The receipt is read first, so that a recorder can't put it ahead of the log that's read.
+  receipt = receipts.read(store, name) else fail LogError.damaged
+  if not is_started(folder, receipt) { return Replay.new(store) }
 
   // A read is busy if a recorder changed the log under it, as one does when it starts.
   replay = backoff.retry(
@@ -124,6 +152,8 @@ fn read_log(store: Store, name: Str) -> Replay {
   ) catch e {
     fail_to_open(e)
   }
+
+  replay.check(receipt)
 
   // A recorder may have written captures and not yet synced them. Nothing may be reported that a
   // power loss could take back.
@@ -137,20 +167,32 @@ fn read_once(folder: Path, store: Store) -> Replay {
   replay
 }
 
-// A log's files are all made before any is written. So if one has contents and another is missing,
-// that's damage, and not a board whose first run was cut short.
-fn has_contents(folder: Path) -> Bool {
-  files = io.list(folder) catch io.Error { reason: :missing, .. } { return false }
-  files.any(file => file.stat.size > 0)
+// Returns false if the board's first run was cut short before its log had any contents, or there
+// was none. Fails if the log has lost a file, or has lost its contents.
+fn is_started(folder: Path, receipt: Receipt) -> Bool {
+  files = io.list(folder) catch io.Error { reason: :missing, .. } { [] }
+  if files.any(file => log_halves.has(file.name) and file.stat.size > 0) {
+    // Both are made before either is written, though that may have been since they were listed.
+    for half in log_halves {
+      if not io.exists("{folder}/{half}") { fail LogError.damaged }
+    }
+
+    return true
+  }
+
+  // A board from the first release has no receipt, but has the note if its log was closed.
+  has_note = files.any(file => file.name == closing_note)
+  if has_note or not receipt.is_met_by(0) { fail LogError.damaged }
+  false
 }
 
 // Returns the names in order. A board may have no captures, if its first run saved none.
 pub fn board_names(store: Store) -> List<Text> {
-  names = io.list_names("{store.folder}/boards") catch io.Error { reason: :missing, .. } {
-    return []
-  }
-
-  names.filter(name => io.stat(board_folder(store, name))?.kind == :folder)
+  listed = io.list_names("{store.folder}/boards") catch io.Error { reason: :missing, .. } { [] }
+  folders = listed.filter(name => io.stat(board_folder(store, name))?.kind == :folder)
+  var names = (folders + receipts.board_names(store)).sorted()
+  names.dedup()
+  names
 }
 
 fn board_folder(store: Store, name: Str) -> Path { "{store.folder}/boards/{name}" }
@@ -174,6 +216,13 @@ fn Replay.add(edit self, store: Store, saved: [u8]) -> Bool {
   }
 
   true
+}
+
+// Another netlist's captures aren't counted, so such a log can't be checked.
+fn Replay.check(self, receipt: Receipt) {
+  if not @has_other_netlist and not receipt.is_met_by(@board.captured_count) {
+    fail LogError.damaged
+  }
 }
 
 fn Replay.into_board(take self) -> Board {

@@ -2,10 +2,10 @@
 pub module
 
 import bytes { Bytes }
-import crc
 import io
 import sha256
 import decode/netlists { NetPattern, Netlist }
+import ./checksums
 
 // Tells one netlist from another.
 internal type Fingerprint = [u8; 32]
@@ -23,12 +23,10 @@ pub type StoreError =
   | board_has_other_netlist(board: Text)
   | unknown_netlist  // The store has lost its netlist, and no board's log says which it was.
 
-// The file `netlist` is this, followed by its CRC-32.
+// The file `netlist` is this, followed by its checksum.
 data SavedNetlist { entries: List<NetPattern> }
 
 SavedNetlist is Bytes { is_saved = true }
-
-const checksum_size = 4
 
 // Makes a store for the netlist. If there's one already, it has to have this same netlist, because
 // another would change what the saved captures mean. If the folder has no netlist, it may still
@@ -72,15 +70,11 @@ fn fingerprint_of(netlist: Netlist) -> Fingerprint {
 }
 
 fn encode(netlist: Netlist) -> List<u8> {
-  var saved = bytes.encode(SavedNetlist { entries: netlist.entries() })
-  saved.put_le32(crc.crc32(0, saved))
-  saved
+  checksums.add(bytes.encode(SavedNetlist { entries: netlist.entries() }))
 }
 
 fn decode(saved: [u8]) -> Netlist? {
-  body = try saved.slice(0, saved.size - checksum_size)
-  if saved.le32(body.size) != crc.crc32(0, body) { return none }
-
+  body = try checksums.strip(saved)
   entries = (try bytes.try_decode<SavedNetlist>(body)).entries
   var netlist = Netlist.new((try entries.first()).pattern.vectors)
   for entry in entries {
