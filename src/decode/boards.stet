@@ -34,6 +34,15 @@ pub fn Board.add(edit self, netlist: Netlist, entry: NetPattern) -> Bool fails C
     }
   }
 
+  // It's accepted just when it fits a net that has no other capture, and is new if that has none.
+  claim succeeds
+    == (entry.pattern.vectors == netlist.vectors and any at, net in netlist.nets {
+      net.name == entry.net
+        and ((old @captures)[at] is none or (old @captures)[at] == entry.pattern.bits)
+    })
+
+  claim if succeeds { result == (@captures != old @captures) }
+
   // No capture is ever replaced.
   claim every at, capture in old @captures { capture is none or @captures[at] == capture }
   claim if fails or not result { @captures == old @captures }

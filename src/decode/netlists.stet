@@ -21,6 +21,7 @@ pub type Netlist {
     @by_name.get(net.name) == at and @by_code.get(net.code) == at
   }
   claim every name, at in @by_name { at < @nets.size and @nets[at].name == name }
+  claim every code, at in @by_code { at < @nets.size and @nets[at].code == code }
   // No code could be mistaken for an open.
   claim every net in @nets {
     patterns.fits(net.code, @vectors) and net.code != patterns.all_ones(@vectors)
@@ -33,6 +34,8 @@ pub type NetRefusal =
   | all_ones
 
 pub fn Netlist.new(vectors: VectorCount) -> Netlist {
+  claim result.vectors == vectors and result.nets.is_empty()
+
   Netlist { vectors, nets: [], by_name: Map(), by_code: Map() }
 }
 
@@ -43,6 +46,12 @@ pub fn Netlist.add(edit self, entry: NetPattern) fails NetRefusal {
   }
 
   claim if fails { identical(self, old self) }
+
+  // A net is refused only for one of these reasons.
+  claim fails
+    == (entry.pattern.vectors != @vectors
+      or entry.pattern.bits == patterns.all_ones(@vectors)
+      or any net in old @nets { net.name == entry.net or net.code == entry.pattern.bits })
 
   code = entry.pattern.bits
   if entry.pattern.vectors != @vectors { fail NetRefusal.wrong_length(@vectors) }
