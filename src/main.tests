@@ -198,9 +198,19 @@ fn model_suspects(nets: [ModelNet]) -> List<ModelFault> {
   suspects
 }
 
-// Returns the lines of the report that follow its first.
-fn model_details(nets: [ModelNet]) -> List<Text> {
+fn model_summary(misread: Int, captured: Int, total: Int) -> Text {
+  progress = "{captured} of {total} nets captured"
+  if misread == 0 {
+    return if captured == total { "pass" } else { "incomplete, {progress}" }
+  }
+
+  failure = if misread == 1 { "fail, 1 net misread" } else { "fail, {misread} nets misread" }
+  if captured == total { failure } else { "{failure}, only {progress}" }
+}
+
+fn model_report(name: Str, nets: [ModelNet]) -> CommandResult {
   misread = nets.filter(net => net.capture is not none and net.capture != net.code)
+  summary = model_summary(misread.size, nets.count(net => net.capture is not none), nets.size)
   var details = misread.map(net => "  {net.name} read {net.capture else ""}, expected {net.code}")
 
   suspects = model_suspects(nets)
@@ -226,7 +236,10 @@ fn model_details(nets: [ModelNet]) -> List<Text> {
     }
   }
 
-  details
+  CommandResult {
+    exit_code: if nets.all(net => net.capture == net.code) { 0 } else { 1 },
+    stdout: "{name}: {summary}\n" + details.map(line => "{line}\n").join(""),
+  }
 }
 
 // With so few codes and nets, faults often alias each other.
@@ -272,8 +285,7 @@ test "the report matches a plain model" (
       expect result == refusal("B1 has no captures")
     } else {
       expect run_command("show s B1").stdout == captures.join("")
-      expect result.stdout.lines()[1..].join("\n") == model_details(nets).join("\n")
-      expect result.exit_code == if nets.all(net => net.capture == net.code) { 0 } else { 1 }
+      expect result == model_report("B1", nets)
     }
   })
 }

@@ -35,6 +35,14 @@ pub fn diagnose(netlist: Netlist, board: Board) -> Diagnosis {
   claim (result.verdict is :passed) == all_match
   claim if all_match { result.findings.is_empty() }
 
+  // It fails just when a net misread, with a suspect or without. So the rest are incomplete.
+  claim (result.verdict is :failed)
+    == any at in 0..netlist.nets.size { is_misread(at, netlist, board) }
+
+  // Each net that misread is listed once, in order, and no other is.
+  claim is_rising(result.misread)
+  claim every at: Size { result.misread.has(at) == is_misread(at, netlist, board) }
+
   // The findings hold every suspect, and nothing else.
   claim every fault: Fault {
     if faults.is_suspect(fault, netlist, board) { is_listed(fault, result.findings) }
@@ -72,12 +80,21 @@ pub fn diagnose(netlist: Netlist, board: Board) -> Diagnosis {
 }
 
 spec fn is_misread(at: Int, netlist: Netlist, board: Board) -> Bool {
-  board.captures[at] is some(capture) and capture != netlist.nets[at].code
+  0 <= at < min(netlist.nets.size, board.captures.size)
+    and board.captures[at] is some(capture)
+    and capture != netlist.nets[at].code
+}
+
+spec fn is_rising(nets: [Size]) -> Bool {
+  every later in 0..nets.size {
+    every earlier in 0..later { nets[earlier] < nets[later] }
+  }
 }
 
 fn misread_nets(netlist: Netlist, board: Board) -> List<Size> {
   require board.captures.size == netlist.nets.size
-  claim every at in result { at < netlist.nets.size and is_misread(at, netlist, board) }
+  claim is_rising(result)
+  claim every at in result { is_misread(at, netlist, board) }
   claim every at in 0..netlist.nets.size {
     if is_misread(at, netlist, board) { result.has(at) }
   }
