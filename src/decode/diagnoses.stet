@@ -3,8 +3,9 @@ pub module
 
 import u128 { U128 }
 import ./boards { Board }
-import ./faults { Fault }
+import ./faults { Fault, has_no_repeats }
 import ./netlists { Netlist }
+import ./patterns
 
 // A board is incomplete if nothing has misread so far, but some nets haven't been captured.
 pub type Verdict = passed | failed | incomplete
@@ -24,6 +25,35 @@ pub fn Finding.is_ambiguous(self) -> Bool { @suspects.size > 1 }
 
 spec fn is_listed(fault: Fault, findings: [Finding]) -> Bool {
   any finding in findings { finding.suspects.has(fault) }
+}
+
+// A finding is one open, or shorts whose nets' codes AND to its capture.
+spec fn is_well_grouped(finding: Finding, netlist: Netlist) -> Bool {
+  nets = netlist.nets
+  not finding.suspects.is_empty() and every fault in finding.suspects {
+    match fault {
+      :short(a, b) =>
+        a < nets.size and b < nets.size and finding.capture == nets[a].code.bit_and(nets[b].code)
+      :open(_) =>
+        finding.suspects.size == 1 and finding.capture == patterns.all_ones(netlist.vectors)
+    }
+  }
+}
+
+// No two findings have the same suspect, or shorts that read alike.
+spec fn are_apart(findings: [Finding]) -> Bool {
+  every later in 0..findings.size {
+    every earlier in 0..later {
+      every a in findings[earlier].suspects {
+        every b in findings[later].suspects {
+          a != b
+            and if a is :short(_, _) and b is :short(_, _) {
+              findings[earlier].capture != findings[later].capture
+            }
+        }
+      }
+    }
+  }
 }
 
 pub fn diagnose(netlist: Netlist, board: Board) -> Diagnosis {
@@ -51,6 +81,13 @@ pub fn diagnose(netlist: Netlist, board: Board) -> Diagnosis {
   claim every finding in result.findings {
     every fault in finding.suspects { faults.is_suspect(fault, netlist, board) }
   }
+
+  // Shorts that read alike share one finding, which has their AND, and no suspect is listed twice.
+  claim every finding in result.findings {
+    is_well_grouped(finding, netlist) and has_no_repeats(finding.suspects)
+  }
+
+  claim are_apart(result.findings)
 
   // A board that reads as a short or an open would is never let through.
   claim every fault: Fault {
@@ -110,6 +147,12 @@ fn misread_nets(netlist: Netlist, board: Board) -> List<Size> {
 // Shorts that read alike share a finding. Each open has its own, after the shorts, since one net
 // being open casts no doubt on another.
 fn findings_of(suspects: [Fault], netlist: Netlist) -> List<Finding> {
+  proved require has_no_repeats(suspects)
+  claim every finding in result {
+    is_well_grouped(finding, netlist) and has_no_repeats(finding.suspects)
+  }
+
+  claim are_apart(result)
   claim every fault in suspects { is_listed(fault, result) }
   claim every finding in result {
     every fault in finding.suspects { suspects.has(fault) }
@@ -121,12 +164,20 @@ fn findings_of(suspects: [Fault], netlist: Netlist) -> List<Finding> {
       is_listed(done, opens) or any _, alike in shorts { alike.has(done) }
     }
 
-    invariant every _, alike in shorts {
-      every short in alike { suspects.has(short) }
+    invariant every capture, alike in shorts {
+      not alike.is_empty() and has_no_repeats(alike) and every short in alike {
+        suspects[..at].has(short)
+          and short is :short(a, b)
+          and a < netlist.nets.size
+          and b < netlist.nets.size
+          and capture == netlist.nets[a].code.bit_and(netlist.nets[b].code)
+      }
     }
 
-    invariant every finding in opens {
-      every open in finding.suspects { suspects.has(open) }
+    invariant are_apart(opens) and every finding in opens {
+      finding.suspects.size == 1
+        and finding.capture == patterns.all_ones(netlist.vectors)
+        and every open in finding.suspects { suspects[..at].has(open) and open is :open(_) }
     }
 
     capture = fault.predicted_capture(netlist)

@@ -37,6 +37,12 @@ pub spec fn is_suspect(fault: Fault, netlist: Netlist, board: Board) -> Bool {
   }
 }
 
+pub spec fn has_no_repeats<T: Exact + Equal>(items: [T]) -> Bool {
+  every later in 0..items.size {
+    every earlier in 0..later { items[earlier] != items[later] }
+  }
+}
+
 // Returns the suspects in the order of their nets.
 pub fn suspects(netlist: Netlist, board: Board) -> List<Fault> {
   require board.captures.size == netlist.nets.size
@@ -47,12 +53,14 @@ pub fn suspects(netlist: Netlist, board: Board) -> List<Fault> {
   }
 
   claim every fault in result { is_suspect(fault, netlist, board) }
+  claim has_no_repeats(result)
 
   // Shorted nets read alike, so only those that do are tried as pairs.
   alike = nets_by_capture(board.captures)
   all_ones = patterns.all_ones(netlist.vectors)
   var found = List<Fault>()
   for a, net in netlist.nets {
+    invariant has_no_repeats(found) and every fault in found { first_net(fault) < a }
     invariant every fault in found { is_suspect(fault, netlist, board) }
     invariant every fault: Fault {
       if is_suspect(fault, netlist, board) and first_net(fault) < a { found.has(fault) }
@@ -73,6 +81,12 @@ pub fn suspects(netlist: Netlist, board: Board) -> List<Fault> {
 
     partners = alike[capture]
     for at, b in partners {
+      invariant has_no_repeats(found)
+      invariant every fault in found {
+        first_net(fault) < a
+          or fault is :short(first, tried) and first == a and partners[..at].has(tried)
+      }
+
       invariant every fault in found { is_suspect(fault, netlist, board) }
       invariant every fault: Fault {
         if is_suspect(fault, netlist, board) and first_net(fault) < a { found.has(fault) }
@@ -97,6 +111,8 @@ fn nets_by_capture(captures: [U128?]) -> Map<U128, List<Size>> {
   claim every bits, nets in result {
     every net in nets { net < captures.size and captures[net] == bits }
   }
+
+  claim every _, nets in result { has_no_repeats(nets) }
 
   var alike = Map<U128, List<Size>>()
   for net, capture in captures {
