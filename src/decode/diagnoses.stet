@@ -56,6 +56,29 @@ spec fn are_apart(findings: [Finding]) -> Bool {
   }
 }
 
+spec fn is_on(net: Int, fault: Fault) -> Bool {
+  match fault {
+    :short(a, b) => net == a or net == b
+    :open(opened) => net == opened
+  }
+}
+
+// The board reads as a good one would if it had just this fault, whose nets have been captured.
+// This is worded from the board's side, and not by the rule for suspects.
+spec fn predicts_board(fault: Fault, netlist: Netlist, board: Board) -> Bool {
+  nets = netlist.nets
+  captures = board.captures
+  has_the_fault = match fault {
+    :short(a, b) => a < b < min(nets.size, captures.size)
+      and captures[a] == captures[b]
+      and captures[a] == nets[a].code.bit_and(nets[b].code)
+    :open(net) => net < captures.size and captures[net] == patterns.all_ones(netlist.vectors)
+  }
+
+  has_the_fault
+    and every at in 0..nets.size { is_on(at, fault) or not is_misread(at, netlist, board) }
+}
+
 pub fn diagnose(netlist: Netlist, board: Board) -> Diagnosis {
   require board.captures.size == netlist.nets.size
 
@@ -88,6 +111,20 @@ pub fn diagnose(netlist: Netlist, board: Board) -> Diagnosis {
   }
 
   claim are_apart(result.findings)
+
+  // If a board has a single fault, that's the one that's called most likely. Otherwise none is.
+  claim every fault: Fault {
+    (result.most_likely == fault) == predicts_board(fault, netlist, board)
+  }
+
+  // A net is unexplained just when it misread and no suspect is on it.
+  claim is_rising(result.unexplained)
+  claim every at: Size {
+    result.unexplained.has(at)
+      == (is_misread(at, netlist, board) and not any fault: Fault {
+        faults.is_suspect(fault, netlist, board) and is_on(at, fault)
+      })
+  }
 
   // A board that reads as a short or an open would is never let through.
   claim every fault: Fault {
@@ -191,6 +228,11 @@ fn findings_of(suspects: [Fault], netlist: Netlist) -> List<Finding> {
 }
 
 fn untouched(nets: [Size], suspects: [Fault]) -> List<Size> {
+  claim if is_rising(nets) { is_rising(result) }
+  claim every net: Size {
+    result.has(net) == (nets.has(net) and not any fault in suspects { is_on(net, fault) })
+  }
+
   var touched = Set<Size>()
   for fault in suspects {
     match fault {
