@@ -3,25 +3,17 @@
 pub module
 
 import backoff
-import bytes { Bytes }
 import error
 import io
 import tasks
 import decode/boards { Board, CaptureRefusal }
 import decode/netlists { NetPattern }
 import server/wal
+import ./batches { Replay }
 import ./receipts { Receipt }
-import ./stores { Fingerprint, Store, StoreError }
+import ./stores { Store, StoreError }
 
 pub type LogError = refused(net: Text, CaptureRefusal) | damaged | other_netlist | busy | not_saved
-
-// A record of the log, which holds the captures that shared one sync.
-data Batch {
-  captures: List<NetPattern>,
-  netlist: Fingerprint? = none,  // The first release didn't save this.
-}
-
-Batch is Bytes { is_saved = true }
 
 const log_name = "captures"
 const log_halves: List<Text> = ["captures.0", "captures.1"]
@@ -49,8 +41,8 @@ pub fn record<E>(
     fail_to_open(e)
   }
 
-  replay.check(receipt)
-  var board = replay.into_board()
+  check_receipt(receipt, replay)
+  var board = board_of(replay)
   log.disable_checkpoints()
   with wal.Wal = edit log {
     // Canceling the writer closes the log and notes its length, so that a lost end is noticed.
@@ -87,36 +79,23 @@ fn record_batch<E>(
   batch: [NetPattern],
   confirm: fn([NetPattern]) fails E,
 ) {
-  var fresh = List<NetPattern>(), accepted: Size = 0, refusal: LogError? = none
-  for entry in batch {
-    is_new = board.add(store.netlist, entry) catch e {
-      refusal = :refused(entry.net, e)
-      break
-    }
-
-    if is_new { fresh.push(entry) }
-    accepted += 1
-  }
-
-  save(store, fresh)
+  accepted = batches.accept(edit board, store, batch)
+  save(accepted.record)
   receipt.note(board.captured_count)
-  confirm(batch[..accepted])
-  if refusal is some(failure) { fail failure }
+  confirm(batch[..accepted.count])
+  if accepted.refusal is some(refusal) { fail LogError.refused(batch[accepted.count].net, refusal) }
 }
 
 // Waits even if there's nothing new, since what was replayed after a crash may not be durable yet.
-fn save(store: Store, take captures: List<NetPattern>) {
+fn save(record: List<u8>?) {
   claim if succeeds { last wal.wait_synced returned true }
 
-  if not captures.is_empty() {
-    _ = wal.write(bytes.encode(Batch { captures, netlist: store.fingerprint }))
-  }
-
+  if record is some(contents) { _ = wal.write(contents) }
   if not wal.wait_synced(wal.last_seq()) { fail LogError.not_saved }
 }
 
 // Returns the board's captures, of which there are none if it was never recorded.
-pub fn read(store: Store, name: Str) -> Board { read_log(store, name).into_board() }
+pub fn read(store: Store, name: Str) -> Board { board_of(read_log(store, name)) }
 
 // Fails unless the boards show that the store's netlist is the one that they were recorded against,
 // or there are no captures to tell.
@@ -153,7 +132,7 @@ fn read_log(store: Store, name: Str) -> Replay {
     fail_to_open(e)
   }
 
-  replay.check(receipt)
+  check_receipt(receipt, replay)
 
   // A recorder may have written captures and not yet synced them. Nothing may be reported that a
   // power loss could take back.
@@ -197,37 +176,19 @@ pub fn board_names(store: Store) -> List<Text> {
 
 fn board_folder(store: Store, name: Str) -> Path { "{store.folder}/boards/{name}" }
 
-// What a log's records have added up to so far.
-type Replay { board: Board, has_this_netlist: Bool = false, has_other_netlist: Bool = false }
-
-fn Replay.new(store: Store) -> Replay { Replay { board: Board.new(store.netlist) } }
-
-// Returns false if the record isn't one that `record` could have written.
-fn Replay.add(edit self, store: Store, saved: [u8]) -> Bool {
-  batch = bytes.try_decode<Batch>(saved) else return false
-  if batch.netlist is some(fingerprint) and fingerprint != store.fingerprint {
-    @has_other_netlist = true
-    return true
-  }
-
-  if batch.netlist is not none { @has_this_netlist = true }
-  for entry in batch.captures {
-    _ = @board.add(store.netlist, entry) catch _ { return false }
-  }
-
-  true
-}
-
 // Another netlist's captures aren't counted, so such a log can't be checked.
-fn Replay.check(self, receipt: Receipt) {
-  if not @has_other_netlist and not receipt.is_met_by(@board.captured_count) {
+fn check_receipt(receipt: Receipt, replay: Replay) {
+  if not replay.has_other_netlist and not receipt.is_met_by(replay.board.captured_count) {
     fail LogError.damaged
   }
 }
 
-fn Replay.into_board(take self) -> Board {
-  if @has_other_netlist { fail LogError.other_netlist }
-  @board
+fn board_of(take replay: Replay) -> Board {
+  claim fails == replay.has_other_netlist
+  claim if succeeds { result == replay.board }
+
+  if replay.has_other_netlist { fail LogError.other_netlist }
+  replay.board
 }
 
 fn fail_to_open(e: error.Error) -> never {
