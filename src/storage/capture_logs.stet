@@ -13,6 +13,11 @@ import ./batches { Replay }
 import ./receipts { Receipt }
 import ./stores { Store, StoreError }
 
+// Only `record_batch` adds to a log or confirms, so its claims cover every capture.
+claim never uses wal.write except [record_batch]
+claim never uses tell_station except [record_batch]
+claim never uses wal.allow_losing_recent_writes
+
 pub type LogError = refused(net: Text, CaptureRefusal) | damaged | other_netlist | busy | not_saved
 
 const log_name = "captures"
@@ -79,16 +84,46 @@ fn record_batch<E>(
   batch: [NetPattern],
   confirm: fn([NetPattern]) fails E,
 ) {
+  // The log gets the batch's record once, and nothing else.
+  claim wal.write.calls.size <= 1
+  claim before wal.write(record) {
+    last batches.accept returned accepted and accepted.record == record
+  }
+
+  // The station is told of just the captures that were accepted, and only once they're durable.
+  claim before tell_station(confirmed, _) {
+    last batches.accept(entries: entries) returned accepted
+      and entries == batch
+      and confirmed == batch[..accepted.count]
+      and any save(record) returned _ { record == accepted.record }
+  }
+
+  claim before Receipt.note(_, _) { save returned _ }
+  claim if succeeds {
+    any tell_station(confirmed, _) returned _ { confirmed == batch }
+  }
+
   accepted = batches.accept(edit board, store, batch)
   save(accepted.record)
   receipt.note(board.captured_count)
-  confirm(batch[..accepted.count])
+  tell_station(batch[..accepted.count], confirm)
   if accepted.refusal is some(refusal) { fail LogError.refused(batch[accepted.count].net, refusal) }
+}
+
+// Claims can't name a callback, so they name this.
+fn tell_station<E>(confirmed: [NetPattern], confirm: fn([NetPattern]) fails E) {
+  confirm(confirmed)
 }
 
 // Waits even if there's nothing new, since what was replayed after a crash may not be durable yet.
 fn save(record: List<u8>?) {
   claim if succeeds { last wal.wait_synced returned true }
+
+  // The wait is for the log's latest record, after this one has been written.
+  claim before wal.wait_synced(number) { last wal.last_seq returned latest and number == latest }
+  claim before wal.last_seq() {
+    record is none or any wal.write(written) returned _ { record == written }
+  }
 
   if record is some(contents) { _ = wal.write(contents) }
   if not wal.wait_synced(wal.last_seq()) { fail LogError.not_saved }
