@@ -60,12 +60,28 @@ pub fn Board.add(edit self, netlist: Netlist, entry: NetPattern) -> Bool fails C
   true
 }
 
+// The net that the entry names has its pattern.
+pub spec fn holds(captures: [U128?], entry: NetPattern, netlist: Netlist) -> Bool {
+  entry.pattern.vectors == netlist.vectors and any at, net in netlist.nets {
+    net.name == entry.net and at < captures.size and captures[at] == entry.pattern.bits
+  }
+}
+
 // Returns the captures in the netlist's order.
 pub fn Board.entries(self, netlist: Netlist) -> List<NetPattern> {
   require @captures.size == netlist.nets.size
+  claim result.size == @captured_count
+  claim every entry in result { holds(@captures, entry, netlist) }
+  claim every at, net in netlist.nets {
+    if @captures[at] is not none {
+      any entry in result { entry.net == net.name }
+    }
+  }
 
   var entries = List<NetPattern>()
   for at, net in netlist.nets {
+    invariant entries.size == @captures[..at].count(capture => capture is not none)
+
     bits = @captures[at] else continue
     entries.push(NetPattern { net: net.name, pattern: Pattern { bits, vectors: netlist.vectors } })
   }

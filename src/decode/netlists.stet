@@ -74,10 +74,39 @@ pub fn Netlist.find(self, name: Str) -> Size? {
   @by_name.get(name)
 }
 
+// The entries are the netlist's nets, in order.
+spec fn lists(entries: [NetPattern], netlist: Netlist) -> Bool {
+  entries.size == netlist.nets.size and every at, net in netlist.nets {
+    entries[at].net == net.name
+      and entries[at].pattern.bits == net.code
+      and entries[at].pattern.vectors == netlist.vectors
+  }
+}
+
 // Returns what was added, in order.
 pub fn Netlist.entries(self) -> List<NetPattern> {
+  claim lists(result, self)
+
   @nets.map(net => NetPattern {
     net: net.name,
     pattern: Pattern { bits: net.code, vectors: @vectors },
   })
+}
+
+// Undoes `entries`. Returns none if there are none, or if one is refused.
+pub fn Netlist.from_entries(entries: [NetPattern]) -> Netlist? {
+  claim every original: Netlist {
+    if lists(entries, original) and not entries.is_empty() {
+      result is some(made) and made.nets == original.nets and made.vectors == original.vectors
+    }
+  }
+
+  var netlist = Netlist.new((try entries.first()).pattern.vectors)
+  for at, entry in entries {
+    invariant lists(entries[..at], netlist) and netlist.vectors == entries[0].pattern.vectors
+
+    netlist.add(entry) catch _ { return none }
+  }
+
+  netlist
 }

@@ -2,7 +2,7 @@
 // touches a file.
 import bytes { Bytes }
 import u128 { U128 }
-import decode/boards { Board, CaptureRefusal }
+import decode/boards { Board, CaptureRefusal, holds }
 import decode/netlists { NetPattern, Netlist }
 import ./stores { Fingerprint, Store }
 
@@ -13,13 +13,6 @@ data Batch {
 }
 
 Batch is Bytes { is_saved = true }
-
-// The net that the entry names has its pattern.
-internal spec fn holds(captures: [U128?], entry: NetPattern, netlist: Netlist) -> Bool {
-  entry.pattern.vectors == netlist.vectors and any at, net in netlist.nets {
-    net.name == entry.net and at < captures.size and captures[at] == entry.pattern.bits
-  }
-}
 
 // `after` has the captures of `before` and those of the entries, and no others.
 spec fn adds_up(before: [U128?], entries: [NetPattern], after: [U128?], netlist: Netlist) -> Bool {

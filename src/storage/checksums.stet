@@ -4,6 +4,8 @@ import crc
 const checksum_size = 4
 
 internal fn add(take body: List<u8>) -> List<u8> {
+  claim strip(result) == body
+
   var saved = body
   saved.put_le32(crc.crc32(0, saved))
   saved

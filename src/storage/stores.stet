@@ -70,16 +70,17 @@ fn fingerprint_of(netlist: Netlist) -> Fingerprint {
 }
 
 fn encode(netlist: Netlist) -> List<u8> {
+  // The file reads back as the same netlist.
+  claim if not netlist.nets.is_empty() {
+    decode(result) is some(decoded)
+      and decoded.nets == netlist.nets
+      and decoded.vectors == netlist.vectors
+  }
+
   checksums.add(bytes.encode(SavedNetlist { entries: netlist.entries() }))
 }
 
 fn decode(saved: [u8]) -> Netlist? {
   body = try checksums.strip(saved)
-  entries = (try bytes.try_decode<SavedNetlist>(body)).entries
-  var netlist = Netlist.new((try entries.first()).pattern.vectors)
-  for entry in entries {
-    netlist.add(entry) catch _ { return none }
-  }
-
-  netlist
+  Netlist.from_entries((try bytes.try_decode<SavedNetlist>(body)).entries)
 }
