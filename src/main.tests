@@ -1,5 +1,6 @@
 // These tests run the real main on a simulated machine.
 import io
+import random
 import server/scenarios {
   CommandResult, HostProcess, becomes_true, check_all_or_nothing, check_concurrent, run_command,
   start_command,
@@ -348,6 +349,132 @@ test "whatever fails, no confirmed capture is lost and no report changes" with s
   })
 }
 
+// Makes up to `size` nets with random codes. Two are shorted, and one is open.
+fn faulty_nets(seed: Int, size: Int, vectors: Int) -> List<ModelNet> {
+  var rng = random.new(seed), drawn = Set.of(["0".repeat(vectors)])
+  all_ones = "1".repeat(vectors)
+  for _ in 1..size {
+    code = List.filled_by(vectors, _ => rng.below(2)).map(bit => "{bit}").join("")
+    if code != all_ones { drawn.add(code) }
+  }
+
+  patterns = drawn.keys().reversed()
+  var nets = List.filled_by(patterns.size, at => {
+    ModelNet { name: "NET_{at}", code: patterns[at], capture: patterns[at] }
+  })
+
+  partner = nets.size * 2 / 3
+  reads = and_of(nets[0].code, nets[partner].code)
+  nets[0].capture = reads
+  nets[partner].capture = reads
+  nets[nets.size / 2].capture = all_ones
+  nets
+}
+
+fn load_nets(nets: [ModelNet]) {
+  netlist = nets.map(net => "{net.name} {net.code}\n").join("")
+  expect run_command("load s", input: netlist).exit_code == 0
+}
+
+fn capture_lines(nets: [ModelNet]) -> Text {
+  nets.filter_map(net => net.capture.map(capture => "{net.name} {capture}\n")).join("")
+}
+
+// Sends the captures together, and waits until they're confirmed or the run ends.
+fn send_batch(station: HostProcess, nets: [ModelNet]) {
+  wanted = station.stdout().count("\n") + nets.size
+  station.type_text(capture_lines(nets))
+  _ = becomes_true(
+    1m,
+    () => station.stdout().count("\n") >= wanted or station.exit_code() is not none,
+  )
+}
+
+type Vectors = Int where 1 <= it <= 128
+type BatchSize = Int where 1 <= it <= 12
+data Sending { size: BatchSize, loses_power: Bool }
+type Sendings = List<Sending> where 1 <= it.size <= 6
+
+fn check_power_losses(seed: Int, vectors: Int, sendings: [Sending]) {
+  nets = faulty_nets(seed, 40, vectors)
+  load_nets(nets)
+  var station = start_command("record s B1"), sent = 0
+  for sending in sendings {
+    // Each batch begins by repeating the last capture.
+    from = max(sent - 1, 0)
+    sent = min(sent + sending.size, nets.size)
+    send_batch(station, nets[from..sent])
+    if sending.loses_power { scenarios.power_loss() }
+
+    so_far = nets[..sent] + nets[sent..].map(net => ModelNet { ..net, capture: none })
+    expect run_command("show s B1") == CommandResult { stdout: capture_lines(so_far) }
+    expect run_command("diagnose s") == model_report("B1", so_far)
+    if sending.loses_power { station = start_command("record s B1") }
+  }
+
+  station.close_input()
+  expect station.wait_for_exit(1m) == 0
+}
+
+test "through any power losses, the board is what was sent" (
+  seed: u16,
+  vectors: Vectors,
+  sendings: Sendings,
+) with scenarios {
+  with_tool(() => check_power_losses(seed, vectors, sendings))
+}
+
+test "a power loss keeps patterns that fill one word or two, or just cross over" with scenarios {
+  sendings = List.filled(4, Sending { size: 10, loses_power: true })
+  with_tool(() => check_power_losses(1, each(1, 63, 64, 65, 127, 128), sendings))
+}
+
+// Each batch takes more than a block of the disk, so a power loss can keep just a part of one.
+test "whatever fails, a board of 128 vectors keeps its confirmed captures" with scenarios {
+  set_time_limit(120s)
+  nets = faulty_nets(1, 320, 128)
+  captures = capture_lines(nets)
+  with_tool(() => {
+    load_nets(nets)
+    confirmed = simulate(() => {
+      station = start_command("record s B1")
+      for batch in nets.chunks(160) { send_batch(station, batch) }
+      station.close_input()
+      _ = station.wait_for_exit(10m)
+      station.stdout().count("\n")
+    })
+
+    before = run_command("diagnose s")
+    scenarios.power_loss()
+    expect run_command("diagnose s") == before and before.stderr == ""
+    kept = run_command("show s B1").stdout
+    expect captures.starts_with(kept) and kept.count("\n") >= confirmed
+    expect confirmed == 0 or scenarios.read_file_bytes("s/receipts/B1") is not none
+
+    record_board("B1", captures)
+    scenarios.power_loss()
+    expect run_command("show s B1").stdout == captures
+  })
+}
+
+// This log outgrows the space that's set aside for it, and is copied by each recovery.
+test "a board of thousands of nets survives repeated power losses" with scenarios {
+  nets = faulty_nets(2, 4000, 128)
+  with_tool(() => {
+    load_nets(nets)
+    for sent in 1000..=4000 by 1000 {
+      send_batch(start_command("record s B1"), nets[sent - 1000..sent])
+      before = run_command("diagnose s")
+      scenarios.power_loss()
+      expect run_command("diagnose s") == before
+      expect run_command("show s B1").stdout == capture_lines(nets[..sent])
+    }
+
+    expect run_command("diagnose s").stdout
+      .ends_with("  suspect: short NET_0 NET_2666\n  suspect: open NET_2000\n")
+  })
+}
+
 test "whatever fails, captures that arrive together are saved together" with scenarios {
   with_store(() => {
     if each(false, true) { record_board("B1", "A 0010\n") }
@@ -620,6 +747,18 @@ test "a store that has lost its netlist takes only the one that its boards had" 
     expect run_command("diagnose s") == refusal("no netlist has been loaded into this store")
     expect run_command("load s nets").exit_code == 0
     expect run_command("diagnose s") == before
+  })
+}
+
+test "a lost netlist is put right, whatever fails or is loaded beside it" with scenarios {
+  with_store(() => {
+    record_board("B1", shorted)
+    scenarios.remove_file("s/netlist")
+    if each(false, true) {
+      check_all_or_nothing("load s nets", reads: ["diagnose s"])
+    } else {
+      check_concurrent("load s nets", "load s", second_input: other_netlists[0])
+    }
   })
 }
 
