@@ -21,6 +21,15 @@ pub fn Board.new(netlist: Netlist) -> Board {
   Board { captures: netlist.nets.map(_ => none) }
 }
 
+// The entry has a bit for each vector, and names a net that has no other capture.
+pub spec fn has_room_for(captures: [U128?], entry: NetPattern, netlist: Netlist) -> Bool {
+  entry.pattern.vectors == netlist.vectors and any at, net in netlist.nets {
+    net.name == entry.net
+      and at < captures.size
+      and (captures[at] is none or captures[at] == entry.pattern.bits)
+  }
+}
+
 // Returns false if the board already had this very capture, as it does when a station sends one
 // again after a crash.
 pub fn Board.add(edit self, netlist: Netlist, entry: NetPattern) -> Bool fails CaptureRefusal {
@@ -34,13 +43,7 @@ pub fn Board.add(edit self, netlist: Netlist, entry: NetPattern) -> Bool fails C
     }
   }
 
-  // It's accepted just when it fits a net that has no other capture, and is new if that has none.
-  claim succeeds
-    == (entry.pattern.vectors == netlist.vectors and any at, net in netlist.nets {
-      net.name == entry.net
-        and ((old @captures)[at] is none or (old @captures)[at] == entry.pattern.bits)
-    })
-
+  claim succeeds == has_room_for(old @captures, entry, netlist)
   claim if succeeds { result == (@captures != old @captures) }
 
   // No capture is ever replaced.

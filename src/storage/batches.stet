@@ -2,7 +2,7 @@
 // touches a file.
 import bytes { Bytes }
 import u128 { U128 }
-import decode/boards { Board, CaptureRefusal, holds }
+import decode/boards { Board, CaptureRefusal, has_room_for, holds }
 import decode/netlists { NetPattern, Netlist }
 import ./stores { Fingerprint, Store }
 
@@ -35,6 +35,10 @@ internal data Accepted {
 internal fn accept(edit board: Board, store: Store, entries: [NetPattern]) -> Accepted {
   require board.captures.size == store.netlist.nets.size
   claim result.count <= entries.size and (result.refusal is none) == (result.count == entries.size)
+  claim if entries.get(result.count) is some(refused) {
+    not has_room_for(board.captures, refused, store.netlist)
+  }
+
   claim adds_up(old board.captures, entries[..result.count], board.captures, store.netlist)
   claim match result.record {
     none => board.captures == old board.captures

@@ -32,6 +32,9 @@ pub fn record<E>(
   next_batch: fn() -> List<NetPattern>? fails E,
   confirm: fn([NetPattern]) fails E,
 ) {
+  // The log is the only copy of the captures, so no checkpoint may take the place of its records.
+  claim before wal.run_writer(_, _) { wal.Writer.disable_checkpoints called }
+
   // The second call also syncs the store's folder, so that no capture can outlast the netlist.
   io.make_folders(receipts.folder(store), durable: false)
   io.make_folders("{store.folder}/boards")
