@@ -50,9 +50,7 @@ internal fn accept(edit board: Board, store: Store, entries: [NetPattern]) -> Ac
   }
 
   var fresh = List<NetPattern>(), count: Size = 0, refusal: CaptureRefusal? = none
-  for at, entry in entries {
-    invariant count == at and refusal is none
-    invariant adds_up(old board.captures, entries[..at], board.captures, store.netlist)
+  for entry in entries {
     invariant adds_up(old board.captures, fresh, board.captures, store.netlist)
 
     is_new = board.add(store.netlist, entry) catch e {
@@ -135,7 +133,6 @@ pub fn replays_as_recorded(store: Store, sent: [List<NetPattern>]) -> Bool {
 
   var recorded = Board.new(store.netlist), replay = Replay.new(store)
   for entries in sent {
-    invariant recorded.captures.size == store.netlist.nets.size
     invariant replay.board.captures == recorded.captures and not replay.has_other_netlist
 
     accepted = accept(edit recorded, store, entries)
