@@ -31,6 +31,18 @@ expect_exit 0 "$PROGRAM" record store bad < captures
 expect_exit 1 "$PROGRAM" diagnose store
 expect_text out 'suspect: open B'
 
+# A store keeps its first netlist, even if that file is removed.
+printf 'A 0110\n' > other
+rm store/netlist
+expect_exit 2 "$PROGRAM" load store other
+expect_text err 'recorded against a different netlist'
+expect_exit 0 "$PROGRAM" load store nets
+
+for file in store/boards/bad/*; do : > "$file"; done
+expect_exit 2 "$PROGRAM" diagnose store
+expect_text err "bad: the board's captures are damaged"
+expect_text out 'good: pass'
+
 expect_exit 2 "$PROGRAM" load store missing
 expect_text err 'no such file or folder'
 
