@@ -55,4 +55,5 @@
 - A board whose folder is gone is damaged too. To take a board out of a store, move both
   `boards/NAME` and `receipts/NAME`.
 - A damaged receipt makes its board damaged until it's removed, and the next `record` makes it again.
+  Any other file that's put in `receipts/` is taken for a damaged receipt.
 - Damage that leaves every capture readable, as in the log's spare file, may go unreported.

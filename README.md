@@ -48,23 +48,59 @@ all of it. There's no separate step for recovery.
 The exit code is 0 for success, 1 if `diagnose` reported a board that failed or is incomplete, and 2
 for an error.
 
+A store keeps its first netlist. If its `netlist` file is damaged, remove that file and load it again.
+Each board's log has the netlist's fingerprint, so any other is refused.
+
 ## What's proved
 For any netlist and any captures:
-- The diagnosis holds every short and every open that's a suspect by the rule above, and no others.
+- The diagnosis holds every short and every open that's a suspect by the rule above, each once, and
+  no others.
+- Shorts that would read alike share one finding, whose pattern is the AND of each one's two codes.
+  Each open has a finding of its own.
 - A board passes exactly when every net was captured and read its code, and it then has no suspects.
-  A board with any suspect fails.
-- No two nets share a name or a code, and no code is all ones.
-- A capture that a board accepts goes to the net that it names, and never replaces another.
+  It fails exactly when a net misread, as it has if there's a suspect. Otherwise it's incomplete.
+- The misread nets are those that read something other than their codes, and the unexplained ones
+  are those of them that are in no suspect. Each is listed once, in the netlist's order.
+- A suspect is the most likely exactly when no net but its own misread.
+- A net is refused exactly when it has the wrong number of bits, a code of all ones, or another
+  net's name or code.
+- A capture is accepted exactly when it has the right number of bits, and names a net that has no
+  different capture. It goes to that net alone, and never replaces another.
+
+These proofs stop at the diagnosis as a value, before it's printed. For what's saved:
+- Whatever captures are sent, in whatever batches, the records that are made of them replay to the
+  board that was recorded. A record with another netlist's fingerprint adds nothing to a board.
+- A batch's captures are confirmed only after its record was given to the log, and the log said that
+  it was synced. Just those before the first refusal are confirmed.
+- The bytes that are saved for a netlist read back as the same nets and codes.
+
+These stop at the files. That a log gives back the records that it was given rests on `server/wal`,
+which has proofs of its own, and on a disk that keeps what it syncs.
 
 ## What's only tested
-- Reading the text, and printing the report, which includes grouping the ambiguous suspects, marking
-  the most likely one and listing none twice. Generated boards are compared with a plain model.
+- Reading the text, printing the report and choosing the exit code. For generated boards, the whole
+  report is compared with a plain model's.
 - Confirmed captures survive, and reports don't change, when a simulation kills the program, cuts the
-  power or fails the disk at each file operation.
+  power or fails the disk at each file operation, for boards of up to 320 nets and 128 vectors. The
+  power is also cut between batches, for boards of 1 to 128 vectors and of up to 4,000 nets.
 - Commands can run at the same time, and a board can be diagnosed while it's being recorded.
-- Damage is found by checksums each time a file is read. There's one exception: if a board's last run
-  crashed, damage to what that run saved last can look like a write that the crash cut short. Those
-  captures are then missing from the board, which can't pass until they're sent again.
+- Different netlists get different fingerprints (SHA-256), and each command refuses a board or a
+  netlist that doesn't match. Captures that the first release saved have none, so they can't be
+  checked (NOTES.md).
+- Damage is reported, as below.
+
+## What's checked at run time
+Each time a board is read, its records are checked against their checksums and the netlist's
+fingerprint, and their captures are counted against the board's receipt. So a log that has been
+changed, cut short, emptied or removed is reported. The netlist and the receipts have checksums too.
+
+Captures can still go missing without a report in these cases. The board then can't pass until
+they're sent again.
+- A run that crashes, or whose disk fails, leaves a receipt only for its first batch. Until the board
+  is next sent a capture, damage that takes away that run's later batches can look like a write that
+  the crash cut short.
+- A board has no receipt if that was removed, or if only the first release has recorded it. Then it
+  can go unnoticed if `captures.end` is damaged along with the log, or if the board's folder is gone.
 
 ## Speed
 A board of 100,000 nets and 128 vectors took under 0.2 s to record or diagnose, and diagnosing 2,000
@@ -73,5 +109,6 @@ board that reads all zeros: 0.5 s for 16,000 nets, and 15 s for 100,000.
 
 ## Layout
 src/decode has the netlist and the diagnosis, and can't touch a file. src/storage has the store's
-files: `netlist`, and a write-ahead log in `boards/NAME` for each board. src/command has the
-subcommands and their text.
+files: `netlist`, and for each board a write-ahead log in `boards/NAME` and its number of captures in
+`receipts/NAME`. src/command has the subcommands and their text. src/first_release has a store that
+the first release saved, for the tests.
