@@ -648,6 +648,18 @@ test "a log's lost end is noticed after a run that stopped at a bad line" with s
   })
 }
 
+test "a confirmed capture that's damaged after a power loss is reported" with scenarios {
+  with_store(() => {
+    expect stream_board("B1", open_d).stdout().ends_with("saved D\n")
+    scenarios.power_loss()
+
+    var log = scenarios.read_file_bytes(log_files[0]) else panic("it was recorded")
+    log[log.find_last('D') else panic("D was captured")] ^= 1
+    scenarios.write_file(log_files[0], log)
+    expect_damaged("B1")
+  })
+}
+
 test "a board whose folder is gone is reported" with scenarios {
   with_store(() => {
     record_board("B1", open_d)
