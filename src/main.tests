@@ -529,23 +529,27 @@ test "a report that's made while a board is recorded isn't taken back by a power
 
 type Damage = flip(position: u16, bit: u8) | cut(position: u16) | remove
 
+// B1's records have to end with D's capture. What follows them is padding.
+fn damage_records(damage: Damage) {
+  path = "s/boards/B1/captures.0"
+  var log = scenarios.read_file_bytes(path) else panic("it was recorded")
+  records_size = log.find_last('D') else panic("D was captured")
+  match damage {
+    :flip(position, bit) => log[Int(position) % records_size] ^= 1 << (bit % 8)
+    :cut(position) => log.truncate(Int(position) % records_size)
+    :remove => {}
+  }
+
+  if damage is :remove { scenarios.remove_file(path) } else { scenarios.write_file(path, log) }
+}
+
 test "a damaged log is reported, and spares the other boards" (damage: Damage) with scenarios {
   with_store(() => {
     record_board("B1", "A 0010\nB 0010\n")
     record_board("B1", shorted)
     record_board("B2", codes)
 
-    // The records end with the last capture's. What follows them is padding.
-    path = "s/boards/B1/captures.0"
-    var log = scenarios.read_file_bytes(path) else panic("it was recorded")
-    records_size = log.find_last('D') else panic("D was captured")
-    match damage {
-      :flip(position, bit) => log[Int(position) % records_size] ^= 1 << (bit % 8)
-      :cut(position) => log.truncate(Int(position) % records_size)
-      :remove => {}
-    }
-
-    if damage is :remove { scenarios.remove_file(path) } else { scenarios.write_file(path, log) }
+    damage_records(damage)
     expect run_command("diagnose s")
       == CommandResult { ..refusal("B1: the board's captures are damaged"), stdout: "B2: pass\n" }
 
@@ -656,6 +660,29 @@ test "a confirmed capture that's damaged after a power loss is reported" with sc
     var log = scenarios.read_file_bytes(log_files[0]) else panic("it was recorded")
     log[log.find_last('D') else panic("D was captured")] ^= 1
     scenarios.write_file(log_files[0], log)
+    expect_damaged("B1")
+  })
+}
+
+type Stop = input_closed | killed | power_lost
+type Skipped = Int where 0 <= it <= 3
+
+test "damage to any confirmed capture is reported, however its run stopped" (
+  skipped: Skipped,
+  stop: Stop,
+  damage: Damage,
+) with scenarios {
+  with_store(() => {
+    station = stream_board("B1", open_d.lines()[skipped..].join("\n"))
+    expect station.stdout().ends_with("saved D\n")
+    match stop {
+      :input_closed => station.close_input()
+      :killed => station.signal(:kill)
+      :power_lost => scenarios.power_loss()
+    }
+
+    expect station.wait_for_exit(1m) is not none
+    damage_records(damage)
     expect_damaged("B1")
   })
 }

@@ -101,7 +101,9 @@ fn record_batch<E>(
       and any save(record) returned _ { record == accepted.record }
   }
 
+  // The receipt counts them in between, so that it's never ahead of the log or behind the station.
   claim before Receipt.note(_, _) { save returned _ }
+  claim before tell_station(_, _) { Receipt.note returned _ }
   claim if succeeds {
     any tell_station(confirmed, _) returned _ { confirmed == batch }
   }

@@ -33,6 +33,10 @@ internal fn Receipt.is_met_by(self, captures: Size) -> Bool { captures >= @saved
 // A save takes two syncs, so only a run's first note is saved at once, and the rest wait for
 // `save`.
 internal fn Receipt.note(edit self, captures: Size) {
+  // The file counts these captures by the time that this returns.
+  claim if succeeds { @saved >= captures }
+  claim @saved == old @saved or io.save returned _
+
   is_first = @noted is none
   @noted = captures
   if is_first { @save() }
