@@ -70,8 +70,8 @@ For any netlist and any captures:
 These proofs stop at the diagnosis as a value, before it's printed. For what's saved:
 - Whatever captures are sent, in whatever batches, the records that are made of them replay to the
   board that was recorded. A record with another netlist's fingerprint adds nothing to a board.
-- A batch's captures are confirmed only after its record was given to the log, and the log said that
-  it was synced. Just those before the first refusal are confirmed.
+- A batch's captures are confirmed only after its record was given to the log, the log said that it
+  was synced, and the board's receipt was updated. Just those before the first refusal are confirmed.
 - The bytes that are saved for a netlist read back as the same nets and codes.
 
 These stop at the files. That a log gives back the records that it was given rests on `server/wal`,
@@ -94,13 +94,10 @@ Each time a board is read, its records are checked against their checksums and t
 fingerprint, and their captures are counted against the board's receipt. So a log that has been
 changed, cut short, emptied or removed is reported. The netlist and the receipts have checksums too.
 
-Captures can still go missing without a report in these cases. The board then can't pass until
-they're sent again.
-- A run that crashes, or whose disk fails, leaves a receipt only for its first batch. Until the board
-  is next sent a capture, damage that takes away that run's later batches can look like a write that
-  the crash cut short.
-- A board has no receipt if that was removed, or if only the first release has recorded it. Then it
-  can go unnoticed if `captures.end` is damaged along with the log, or if the board's folder is gone.
+A board has no receipt if that was removed, or if only the first release has recorded it. Its captures
+can then go missing without a report: if its last run crashed and the log is damaged, if
+`captures.end` is damaged along with the log, or if the board's folder is gone. The board can't pass
+until they're sent again.
 
 ## Speed
 A board of 100,000 nets and 128 vectors took under 0.2 s to record or diagnose, and diagnosing 2,000

@@ -68,16 +68,9 @@ fn record_all<E>(
   next_batch: fn() -> List<NetPattern>? fails E,
   confirm: fn([NetPattern]) fails E,
 ) {
-  {
-    while next_batch() is some(batch) {
-      record_batch(edit board, edit receipt, store, batch, confirm)
-    }
-  } catch failure {
-    receipt.save() catch _ {}  // The first failure is the one to report.
-    fail failure
+  while next_batch() is some(batch) {
+    record_batch(edit board, edit receipt, store, batch, confirm)
   }
-
-  receipt.save()
 }
 
 fn record_batch<E>(

@@ -11,8 +11,7 @@ data SavedReceipt { captures: Size }
 
 SavedReceipt is Bytes { is_saved = true }
 
-// `noted` is the board's latest number of durable captures, once this run has seen one.
-internal type Receipt { path: Path, saved: Size, noted: Size? = none }
+internal type Receipt { path: Path, saved: Size }
 
 internal fn folder(store: Store) -> Path { "{store.folder}/receipts" }
 
@@ -30,20 +29,12 @@ internal fn read(store: Store, name: Str) -> Receipt? {
 internal fn Receipt.is_met_by(self, captures: Size) -> Bool { captures >= @saved }
 
 // The captures have to be durable already, or a power loss would leave the board looking damaged.
-// A save takes two syncs, so only a run's first note is saved at once, and the rest wait for
-// `save`.
 internal fn Receipt.note(edit self, captures: Size) {
   // The file counts these captures by the time that this returns.
   claim if succeeds { @saved >= captures }
   claim @saved == old @saved or io.save returned _
 
-  is_first = @noted is none
-  @noted = captures
-  if is_first { @save() }
-}
-
-internal fn Receipt.save(edit self) {
-  if @noted is some(captures) and captures > @saved {
+  if captures > @saved {
     io.save(@path, checksums.add(bytes.encode(SavedReceipt { captures })))
     @saved = captures
   }
