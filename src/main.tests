@@ -695,6 +695,20 @@ test "a board whose folder is gone is reported" with scenarios {
   })
 }
 
+// Puts one board's log in place of another's, as a restore into the wrong folder would.
+fn copy_log(from: Str, to: Str) {
+  for path in log_files { copy_file(path.replace("B1", from), path.replace("B1", to)) }
+}
+
+test "a bad board doesn't pass on a good board's log" with scenarios {
+  with_store(() => {
+    record_board("B1", open_d)
+    record_board("B2", codes)
+    copy_log("B2", "B1")
+    expect run_command("diagnose s B1") == refusal("B1: the board's captures are damaged")
+  })
+}
+
 test "a damaged receipt is reported, and a missing one is made again" with scenarios {
   with_store(() => {
     record_board("B1", open_d)
