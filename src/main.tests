@@ -709,6 +709,42 @@ test "a bad board doesn't pass on a good board's log" with scenarios {
   })
 }
 
+// Records a run for each net that was captured, and returns what `show` should print.
+fn record_readings(name: Str, readings: [Code?]) -> Text {
+  var sent = ""
+  for at, reading in readings {
+    line = "{"ABCD"[at..=at]} {(reading else continue).to_radix(2, 4)}\n"
+    record_board(name, line)
+    sent.add(line)
+  }
+
+  sent
+}
+
+// The other log differs at one net, and may be shorter or longer.
+test "whatever log is put in a board's folder, the board keeps its captures or is reported" (
+  readings: [Code; 4],
+  other_reading: Code?,
+) with scenarios {
+  with_store(() => {
+    own: List<Code?> = readings[..each(1, 3, 4)].map(reading => reading)
+    var other: List<Code?> = readings.map(reading => reading)
+    other[each(0, 3)] = other_reading
+
+    own_lines = record_readings("B1", own)
+    other_lines = record_readings("B2", other)
+    copy_log("B2", "B1")
+
+    // A log that only goes on from the board's own is what a crash leaves.
+    expect run_command("show s B1")
+      == if other_lines.starts_with(own_lines) {
+        CommandResult { stdout: other_lines }
+      } else {
+        refusal("the board's captures are damaged")
+      }
+  })
+}
+
 test "a damaged receipt is reported, and a missing one is made again" with scenarios {
   with_store(() => {
     record_board("B1", open_d)
