@@ -91,8 +91,9 @@ which has proofs of its own, and on a disk that keeps what it syncs.
 
 ## What's checked at run time
 Each time a board is read, its records are checked against their checksums and the netlist's
-fingerprint, and their captures are counted against the board's receipt. So a log that has been
-changed, cut short, emptied or removed is reported. The netlist and the receipts have checksums too.
+fingerprint, and against the board's receipt, which has the number of confirmed captures and a
+checksum of their records. So a log that has been changed, cut short, emptied, removed or replaced by
+another is reported. The netlist and the receipts have checksums of their own.
 
 A board has no receipt if that was removed, or if only the first release has recorded it. Its captures
 can then go missing without a report: if its last run crashed and the log is damaged, if
@@ -106,6 +107,6 @@ board that reads all zeros: 0.5 s for 16,000 nets, and 15 s for 100,000.
 
 ## Layout
 src/decode has the netlist and the diagnosis, and can't touch a file. src/storage has the store's
-files: `netlist`, and for each board a write-ahead log in `boards/NAME` and its number of captures in
-`receipts/NAME`. src/command has the subcommands and their text. src/first_release has a store that
+files: `netlist`, and for each board a write-ahead log in `boards/NAME` and a receipt for its captures
+in `receipts/NAME`. src/command has the subcommands and their text. src/first_release has a store that
 the first release saved, for the tests.

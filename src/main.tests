@@ -745,6 +745,18 @@ test "whatever log is put in a board's folder, the board keeps its captures or i
   })
 }
 
+test "a board that's moved along with its receipt is still read" with scenarios {
+  with_store(() => {
+    record_board("B1", open_d)
+    scenarios.main_host().run_function(() => {
+      io.rename("s/boards/B1", "s/boards/B2")
+      io.rename("s/receipts/B1", "s/receipts/B2")
+    })
+
+    expect run_command("show s B2") == CommandResult { stdout: open_d }
+  })
+}
+
 test "a damaged receipt is reported, and a missing one is made again" with scenarios {
   with_store(() => {
     record_board("B1", open_d)
@@ -819,6 +831,20 @@ test "a store from the first release is still read and added to" with scenarios 
     expect run_command("show s B1") == CommandResult { stdout: "A 0010\nB 0010\n" }
     record_board("B1", shorted)
     expect run_command("show s B1") == CommandResult { stdout: shorted }
+  })
+}
+
+test "a receipt with only a number is still checked, and gains a checksum" with scenarios {
+  with_first_release_store(() => {
+    // The second release saved this, for two captures.
+    scenarios.write_file("s/receipts/B1", [0x81, 0x46, 0x26, 0x02, 0x38, 0x1d, 0x66, 0x2d])
+    expect run_command("show s B1") == CommandResult { stdout: "A 0010\nB 0010\n" }
+
+    is_sent_again = each(false, true)
+    if is_sent_again { record_board("B1", "A 0010\n") }
+    record_board("B2", if is_sent_again { "A 0110\nB 0011\n" } else { "A 0010\n" })
+    copy_log("B2", "B1")
+    expect run_command("show s B1") == refusal("the board's captures are damaged")
   })
 }
 

@@ -45,7 +45,11 @@ pub fn record<E>(
   _ = is_started(folder, receipt)
 
   var replay = Replay.new(store)
-  var log = wal.open(folder, log_name, saved => replay.add(store, saved)) catch e {
+  var log = wal.open(
+    folder,
+    log_name,
+    saved => follow(edit replay, edit receipt, store, saved),
+  ) catch e {
     fail_to_open(e)
   }
 
@@ -103,6 +107,7 @@ fn record_batch<E>(
 
   accepted = batches.accept(edit board, store, batch)
   save(accepted.record)
+  if accepted.record is some(record) { receipt.follow(record, board.captured_count) }
   receipt.note(board.captured_count)
   tell_station(batch[..accepted.count], confirm)
   if accepted.refusal is some(refusal) { fail LogError.refused(batch[accepted.count].net, refusal) }
@@ -156,8 +161,8 @@ fn read_log(store: Store, name: Str) -> Replay {
   if not is_started(folder, receipt) { return Replay.new(store) }
 
   // A read is busy if a recorder changed the log under it, as one does when it starts.
-  replay = backoff.retry(
-    () => read_once(folder, store),
+  (replay, followed) = backoff.retry(
+    () => read_once(folder, store, receipt),
     should_retry: e => e.cause is :busy,
     max_attempts: 10,
     first_delay: 10ms,
@@ -165,7 +170,7 @@ fn read_log(store: Store, name: Str) -> Replay {
     fail_to_open(e)
   }
 
-  check_receipt(receipt, replay)
+  check_receipt(followed, replay)
 
   // A recorder may have written captures and not yet synced them. Nothing may be reported that a
   // power loss could take back.
@@ -173,10 +178,17 @@ fn read_log(store: Store, name: Str) -> Replay {
   replay
 }
 
-fn read_once(folder: Path, store: Store) -> Replay {
-  var replay = Replay.new(store)
-  wal.read(folder, log_name, saved => replay.add(store, saved))
-  replay
+fn read_once(folder: Path, store: Store, take receipt: Receipt) -> (Replay, Receipt) {
+  var replay = Replay.new(store), followed = receipt
+  wal.read(folder, log_name, saved => follow(edit replay, edit followed, store, saved))
+  (replay, followed)
+}
+
+// Takes the log's next record, and returns false if it can't be replayed.
+fn follow(edit replay: Replay, edit receipt: Receipt, store: Store, record: [u8]) -> Bool {
+  if not replay.add(store, record) { return false }
+  receipt.follow(record, replay.board.captured_count)
+  true
 }
 
 // Returns false if the board's first run was cut short before its log had any contents, or there
@@ -194,7 +206,7 @@ fn is_started(folder: Path, receipt: Receipt) -> Bool {
 
   // A board from the first release has no receipt, but has the note if its log was closed.
   has_note = files.any(file => file.name == closing_note)
-  if has_note or not receipt.is_met_by(0) { fail LogError.damaged }
+  if has_note or not receipt.is_met { fail LogError.damaged }
   false
 }
 
@@ -211,9 +223,7 @@ fn board_folder(store: Store, name: Str) -> Path { "{store.folder}/boards/{name}
 
 // Another netlist's captures aren't counted, so such a log can't be checked.
 fn check_receipt(receipt: Receipt, replay: Replay) {
-  if not replay.has_other_netlist and not receipt.is_met_by(replay.board.captured_count) {
-    fail LogError.damaged
-  }
+  if not replay.has_other_netlist and not receipt.is_met { fail LogError.damaged }
 }
 
 fn board_of(take replay: Replay) -> Board {

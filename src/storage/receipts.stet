@@ -1,17 +1,26 @@
-// The file receipts/NAME says how many captures a board is known to have. A log that has been
-// emptied or has lost its end can look like one that was never that long, so this is kept apart
-// from it.
+// The file receipts/NAME says which captures a board is known to have. A log that has been emptied,
+// has lost its end or has been replaced by another can look sound, so this is kept apart from it.
 import bytes { Bytes }
+import crc
 import file_trees
 import io
 import ./checksums
 import ./stores { Store }
 
-data SavedReceipt { captures: Size }
+data SavedReceipt {
+  captures: Size,
+  checksum: u32? = none,  // of the log's records that hold them. Older receipts don't have this.
+}
 
 SavedReceipt is Bytes { is_saved = true }
 
-internal type Receipt { path: Path, saved: Size }
+// A receipt is shown the log's records in order, by `follow`.
+internal type Receipt {
+  path: Path,
+  saved: SavedReceipt,
+  checksum: u32 = 0,               // of the records so far
+  internal readonly is_met: Bool,  // whether they begin with the ones that it was saved for
+}
 
 internal fn folder(store: Store) -> Path { "{store.folder}/receipts" }
 
@@ -19,24 +28,35 @@ internal fn folder(store: Store) -> Path { "{store.folder}/receipts" }
 internal fn read(store: Store, name: Str) -> Receipt? {
   path: Path = "{folder(store)}/{name}"
   contents = io.read(path) catch io.Error { reason: :missing, .. } {
-    return Receipt { path, saved: 0 }
+    return Receipt { path, saved: SavedReceipt { captures: 0 }, is_met: true }
   }
 
-  receipt = try bytes.try_decode<SavedReceipt>(try checksums.strip(contents))
-  Receipt { path, saved: receipt.captures }
+  saved = try bytes.try_decode<SavedReceipt>(try checksums.strip(contents))
+  Receipt { path, saved, is_met: false }
 }
 
-internal fn Receipt.is_met_by(self, captures: Size) -> Bool { captures >= @saved }
+// `captures` is how many the board has with this record's.
+internal fn Receipt.follow(edit self, record: [u8], captures: Size) {
+  @checksum = crc.crc32(@checksum, record)
+  if captures == @saved.captures and (@saved.checksum is none or @saved.checksum == @checksum) {
+    @is_met = true
+  }
+}
 
-// The captures have to be durable already, or a power loss would leave the board looking damaged.
+// Saves the receipt for the records so far. They have to be durable already, or a power loss would
+// leave the board looking damaged.
 internal fn Receipt.note(edit self, captures: Size) {
-  // The file counts these captures by the time that this returns.
-  claim if succeeds { @saved >= captures }
+  // The file has these captures by the time that this returns.
+  claim if succeeds and captures > 0 {
+    @saved.captures == captures and @saved.checksum == @checksum
+  }
+
   claim @saved == old @saved or io.save returned _
 
-  if captures > @saved {
-    io.save(@path, checksums.add(bytes.encode(SavedReceipt { captures })))
-    @saved = captures
+  latest = SavedReceipt { captures, checksum: @checksum }
+  if captures > 0 and latest != @saved {
+    io.save(@path, checksums.add(bytes.encode(latest)))
+    @saved = latest
   }
 }
 
