@@ -1,4 +1,5 @@
 // These tests run the real main on a simulated machine.
+import file_details
 import io
 import random
 import server/scenarios {
@@ -754,6 +755,21 @@ test "a board that's moved along with its receipt is still read" with scenarios 
     })
 
     expect run_command("show s B2") == CommandResult { stdout: open_d }
+  })
+}
+
+test "a board whose folder is a broken link doesn't hide the others" with scenarios {
+  with_store(() => {
+    record_board("B1", codes)
+    record_board("B2", codes)
+    scenarios.main_host().run_function(() => {
+      io.remove_tree("s/boards/B1")
+      file_details.make_symlink("B1", "s/boards/B1")
+    })
+
+    result = run_command("diagnose s")
+    expect result.stdout == "B2: pass\n"
+    expect result.exit_code == 2 and result.stderr.starts_with("faultlog: B1: ")
   })
 }
 
