@@ -773,6 +773,38 @@ test "a board whose folder is a broken link doesn't hide the others" with scenar
   })
 }
 
+type Obstacle = link_to_itself | link_to_outside | other_kind
+
+test "whatever takes the place of a board's files, it's named and the others are reported"
+    with scenarios {
+  with_store(() => {
+    record_board("B1", codes)
+    record_board("B2", codes)
+    record_board("B3", codes)
+    places: List<(Path, Path)> = [
+      ("s/boards/B2", "B2"),
+      ("s/receipts/B2", "B2"),
+      ("s/boards/B2/captures.0", "captures.0"),
+    ]
+    (path, name) = each(places)
+    obstacle = each(Obstacle.all)
+    scenarios.main_host().run_function(() => {
+      was_folder = io.stat(path)?.kind == :folder
+      io.rename(path, "/archived")
+      match obstacle {
+        :link_to_itself => file_details.make_symlink(name, path)
+        :link_to_outside => file_details.make_symlink("/archived", path)
+        :other_kind if was_folder => io.save(path, "")
+        :other_kind => io.make_folders(path)
+      }
+    })
+
+    result = run_command("diagnose s")
+    expect result.stdout == "B1: pass\nB3: pass\n"
+    expect result.exit_code == 2 and result.stderr.contains("faultlog: B2: ")
+  })
+}
+
 test "a damaged receipt is reported, and a missing one is made again" with scenarios {
   with_store(() => {
     record_board("B1", open_d)
