@@ -52,6 +52,8 @@
 - Boards are reported in the order given, or else by name, byte by byte.
 - A damaged board is reported on standard error and can't be recorded. The others are still
   diagnosed, and the exit code is 2.
+- A link that leads out of `boards/` or `receipts/` isn't followed. That board is reported as an
+  error, and the others are still diagnosed. The store itself may be reached through a link.
 - A board whose folder is gone is damaged too. To take a board out of a store, move both
   `boards/NAME` and `receipts/NAME`.
 - A damaged receipt makes its board damaged until it's removed, and the next `record` makes it again.

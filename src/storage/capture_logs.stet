@@ -213,10 +213,16 @@ fn is_started(folder: Path, receipt: Receipt) -> Bool {
 // Returns the names in order. A board may have no captures, if its first run saved none.
 pub fn board_names(store: Store) -> List<Text> {
   listed = io.list_names("{store.folder}/boards") catch io.Error { reason: :missing, .. } { [] }
-  folders = listed.filter(name => io.stat(board_folder(store, name))?.kind == :folder)
+  folders = listed.filter(name => may_be_folder(board_folder(store, name)))
   var names = (folders + receipts.board_names(store)).sorted()
   names.dedup()
   names
+}
+
+// What can't be looked up is listed, so that the failure is reported for that board alone.
+fn may_be_folder(path: Path) -> Bool {
+  stat = io.stat(path) catch _ { return true }
+  stat?.kind == :folder
 }
 
 fn board_folder(store: Store, name: Str) -> Path { "{store.folder}/boards/{name}" }
