@@ -56,6 +56,19 @@ test "a changed byte in the saved netlist is reported" (position: u8, bit: u8) w
   })
 }
 
+const unreadable_netlist = "the store's netlist file is damaged, or faultlog didn't save it. "
+  + "Rename it, and load the netlist again"
+
+test "a user's own file that's called netlist isn't said to need removing" with scenarios {
+  with_tool(() => {
+    scenarios.write_file("netlist", codes)
+    expect run_command("load . netlist") == refusal(unreadable_netlist)
+
+    scenarios.main_host().run_function(() => io.rename("netlist", "netlist.txt"))
+    expect run_command("load . netlist.txt").exit_code == 0
+  })
+}
+
 test "whatever fails, a netlist is loaded whole or not at all" with scenarios {
   with_tool(() => check_all_or_nothing("load s nets"))
 }
