@@ -69,6 +69,18 @@ test "a user's own file that's called netlist isn't said to need removing" with 
   })
 }
 
+test "whatever else is at the netlist's name, each command keeps it and says to rename it" (
+  contents: List<u8>,
+) with scenarios {
+  with_tool(() => {
+    scenarios.write_file("s/netlist", contents)
+    for command in ["load s nets", "record s B1 nets", "show s B1", "diagnose s"] {
+      expect run_command(command) == refusal(unreadable_netlist)
+      expect scenarios.read_file_bytes("s/netlist") == contents
+    }
+  })
+}
+
 test "whatever fails, a netlist is loaded whole or not at all" with scenarios {
   with_tool(() => check_all_or_nothing("load s nets"))
 }
