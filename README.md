@@ -48,7 +48,7 @@ all of it. There's no separate step for recovery.
 The exit code is 0 for success, 1 if `diagnose` reported a board that failed or is incomplete, and 2
 for an error.
 
-A store keeps its first netlist. If its `netlist` file is damaged, remove that file and load it again.
+A store keeps its first netlist. If its `netlist` file is damaged, rename that file and load it again.
 Each board's log has the netlist's fingerprint, so any other is refused.
 
 ## What's proved

@@ -45,19 +45,18 @@ test "a bad netlist is refused, and leaves no store" with scenarios {
   })
 }
 
+const unreadable_netlist = "the store's netlist file is damaged, or faultlog didn't save it. "
+  + "Rename it, and load the netlist again"
+
 test "a changed byte in the saved netlist is reported" (position: u8, bit: u8) with scenarios {
   with_tool(() => {
     _ = run_command("load s nets")
     var saved = scenarios.read_file_bytes("s/netlist") else panic("it was loaded")
     saved[Int(position) % saved.size] ^= 1 << (bit % 8)
     scenarios.write_file("s/netlist", saved)
-    expect run_command("load s nets")
-      == refusal("the store's netlist is damaged. Remove that file, and load it again")
+    expect run_command("load s nets") == refusal(unreadable_netlist)
   })
 }
-
-const unreadable_netlist = "the store's netlist file is damaged, or faultlog didn't save it. "
-  + "Rename it, and load the netlist again"
 
 test "a user's own file that's called netlist isn't said to need removing" with scenarios {
   with_tool(() => {

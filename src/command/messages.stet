@@ -71,7 +71,8 @@ fn of_store(failure: StoreError) -> Text {
   match failure {
     :no_netlist => "no netlist has been loaded into this store"
     :other_netlist => "this store has a different netlist, so load this one into a new store"
-    :damaged_netlist => "the store's netlist is damaged. Remove that file, and load it again"
+    :damaged_netlist => "the store's netlist file is damaged, or faultlog didn't save it. "
+      + "Rename it, and load the netlist again"
     :board_has_other_netlist(board) =>
       "{board} was recorded against a different netlist, so load this one into a new store"
     :unknown_netlist => "no board shows which netlist this store had. If you're sure of this one, "
