@@ -81,10 +81,10 @@ internal fn Replay.add(edit self, store: Store, record: [u8]) -> Bool {
   require @board.captures.size == store.netlist.nets.size
   claim @board.captures.size == store.netlist.nets.size
 
-  // A record that's for this netlist, and fits the board, adds just its captures.
+  // A record that isn't for another netlist, and fits the board, adds just its captures.
   claim every batch: Batch, after: List<U128?> {
     if bytes.spells(record, batch)
-        and batch.netlist == store.fingerprint
+        and (batch.netlist is none or batch.netlist == store.fingerprint)
         and adds_up(old @board.captures, batch.captures, after, store.netlist) {
       result and @board.captures == after and @has_other_netlist == old @has_other_netlist
     }
@@ -99,6 +99,12 @@ internal fn Replay.add(edit self, store: Store, record: [u8]) -> Bool {
 
   claim if old @has_other_netlist { @has_other_netlist }
 
+  // No record or capture is passed over without a word.
+  claim if result and not @has_other_netlist {
+    bytes.try_decode<Batch>(record) is some(batch)
+      and adds_up(old @board.captures, batch.captures, @board.captures, store.netlist)
+  }
+
   batch = bytes.try_decode<Batch>(record) else return false
   if batch.netlist is some(fingerprint) and fingerprint != store.fingerprint {
     @has_other_netlist = true
@@ -112,6 +118,10 @@ internal fn Replay.add(edit self, store: Store, record: [u8]) -> Bool {
 fn add_all(edit board: Board, netlist: Netlist, entries: [NetPattern]) -> Bool {
   require board.captures.size == netlist.nets.size
   claim board.captures.size == netlist.nets.size
+  claim if result {
+    adds_up(old board.captures, entries, board.captures, netlist)
+  }
+
   claim every after: List<U128?> {
     if adds_up(old board.captures, entries, after, netlist) { result and board.captures == after }
   }
