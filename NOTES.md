@@ -7,17 +7,26 @@
    predicts them all. So a capture is taken to be one net's pattern, and a fault is a suspect when
    each net that it touches read what it predicts. If A and B short and read as C's code, then A-C
    and B-C are suspects too, since C may be part of that short. The suspect that predicts the whole
-   board, if there is one, is marked as the most likely.
+   board, if there is one, is marked as the most likely when it's one of several.
 2. **May a net's code be all ones?** Its open would read as a good net, so "every open that matches
    is listed" and "a good board has no suspects" couldn't both hold. Such a netlist is refused.
 3. **What is a retest?** The spec keeps every capture, and has one diagnosis for each board. So a
    saved capture is never replaced, and a repaired board is recorded under a new name, such as
-   `SN1042.2`.
+   `SN1042.2`. If a board that passed is retested under its old name and fails, `record` refuses the
+   capture that differs and doesn't keep it, so the board is still reported as passing.
 4. **May a store that has lost its netlist take one on trust?** Logs from the first release don't
    say which netlist they were recorded against, and a damaged log can't. If a store has only such
    boards, `load` refuses every netlist, since the wrong one could pass a bad board. Someone who's
    sure can load it into a new store and copy that store's `netlist` file, which nothing can check
    against those boards.
+5. **Should a short with a net that hasn't been captured be a suspect?** It isn't one. So a partly
+   captured board can have a single suspect that's wrong. With codes A 0110, B 0011 and C 0010, if A
+   and B are shorted and only A and C were captured, the report says `suspect: short A C`, and its
+   first line says that nets are missing. Naming every such short would make partial reports longer.
+6. **May a dead board's list of suspects be cut short?** The spec wants them all, so it isn't. That
+   can take gigabytes (README.md), and if memory runs out, the boards after it aren't reported.
+7. **Does anyone diagnose from another account?** Each board's folder and log can be read only by the
+   account that recorded it.
 
 ## Rules that must always hold
 1. Once the station is told that a capture is saved, it's never lost or changed, even if the power

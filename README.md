@@ -70,12 +70,14 @@ For any netlist and any captures:
 These proofs stop at the diagnosis as a value, before it's printed. For what's saved:
 - Whatever captures are sent, in whatever batches, the records that are made of them replay to the
   board that was recorded. A record with another netlist's fingerprint adds nothing to a board.
+  Any other is either replayed whole or refused.
 - A batch's captures are confirmed only after its record was given to the log, the log said that it
-  was synced, and the board's receipt was updated. Just those before the first refusal are confirmed.
+  was synced, and the board's receipt was saved. Just those before the first refusal are confirmed.
 - The bytes that are saved for a netlist read back as the same nets and codes.
 
 These stop at the files. That a log gives back the records that it was given rests on `server/wal`,
-which has proofs of its own, and on a disk that keeps what it syncs.
+which has proofs of its own, and on a disk that keeps what it syncs. That `saved NET` is printed for
+nothing but those confirmations, and that a receipt describes its log, is only tested.
 
 ## What's only tested
 - Reading the text, printing the report and choosing the exit code. For generated boards, the whole
@@ -93,7 +95,9 @@ which has proofs of its own, and on a disk that keeps what it syncs.
 Each time a board is read, its records are checked against their checksums and the netlist's
 fingerprint, and against the board's receipt, which has the number of confirmed captures and a
 checksum of their records. So a log that has been changed, cut short, emptied, removed or replaced by
-another is reported. The netlist and the receipts have checksums of their own.
+another is reported, unless it still begins with every confirmed record. The netlist and the receipts
+have checksums of their own. Neither a log nor a receipt has its board's name, so if both are moved
+or copied to another name, they're read as that board's.
 
 A board has no receipt if that was removed, or if only the first release has recorded it. Its captures
 can then go missing without a report: if its last run crashed and the log is damaged, if
@@ -101,9 +105,18 @@ can then go missing without a report: if its last run crashed and the log is dam
 until they're sent again.
 
 ## Speed
-A board of 100,000 nets and 128 vectors took under 0.2 s to record or diagnose, and diagnosing 2,000
-boards of 2,000 nets took 2 s. Nets that read alike are tried in pairs, so the worst case is a dead
-board that reads all zeros: 0.5 s for 16,000 nets, and 15 s for 100,000.
+A board of 100,000 nets and 128 vectors took 0.4 s to record and 0.1 s to diagnose, and diagnosing
+2,000 boards of 2,000 nets took 2 s. Each confirmation takes three syncs, which came to about 1 ms,
+and captures that arrive together share them.
+
+The worst case is a dead board that reads all zeros, where any two nets whose codes have no 1 in
+common are a suspect. Each suspect takes about 50 bytes of memory.
+
+| Codes | Nets | Suspects | Time | Memory |
+|-|-|-|-|-|
+| counting from 1 | 16,000 | 2 million | 0.5 s | 0.1 GB |
+| counting from 1 | 100,000 | 53 million | 20 s | 2.6 GB |
+| three 1s in each | 16,000 | 105 million | 12 s | 5 GB |
 
 ## Layout
 src/decode has the netlist and the diagnosis, and can't touch a file. src/storage has the store's

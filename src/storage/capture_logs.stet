@@ -13,7 +13,8 @@ import ./batches { Replay }
 import ./receipts { Receipt }
 import ./stores { Store, StoreError }
 
-// Only `record_batch` adds to a log or confirms, so its claims cover every capture.
+// Only `record_batch` adds to a log or tells the station, so its claims cover every capture. They
+// can't see a direct call of `confirm`, so leave that to `tell_station`.
 claim never uses wal.write except [record_batch]
 claim never uses tell_station except [record_batch]
 claim never uses wal.allow_losing_recent_writes
