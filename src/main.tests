@@ -174,6 +174,35 @@ test "every board is reported, in order of name" with scenarios {
   })
 }
 
+const named_codes = "CLK 0110\nRESET 0011\nD0 0010\nD1 1100\n"
+
+test "a half-captured board names the shorts with nets that weren't captured" with scenarios {
+  with_tool(() => {
+    expect run_command("load s", input: named_codes).exit_code == 0
+    record_board("SN2", "CLK 0010\nD0 0010\n")
+    record_board("SN3", "D1 0000\n")
+    record_board("SN4", "D1 0100\n")
+    record_board("SN5", "D0 0010\n")
+    report = """
+      SN2: fail, 1 net misread, only 2 of 4 nets captured
+        CLK read 0010, expected 0110
+        ambiguous: 2 suspects would each read 0010
+          short CLK RESET (RESET not captured)
+          short CLK D0
+      SN3: fail, 1 net misread, only 1 of 4 nets captured
+        D1 read 0000, expected 1100
+        ambiguous: 2 suspects would each read 0000
+          short RESET D1 (RESET not captured)
+          short D0 D1 (D0 not captured)
+      SN4: fail, 1 net misread, only 1 of 4 nets captured
+        D1 read 0100, expected 1100
+        suspect: short CLK D1 (CLK not captured)
+      SN5: incomplete, 1 of 4 nets captured
+      """
+    expect run_command("diagnose s") == CommandResult { exit_code: 1, stdout: "{report}\n" }
+  })
+}
+
 test "diagnose exits with 0 only if each board that's named passed" with scenarios {
   with_store(() => {
     record_board("good", codes)
