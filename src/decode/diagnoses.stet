@@ -79,6 +79,24 @@ spec fn predicts_board(fault: Fault, netlist: Netlist, board: Board) -> Bool {
     and every at in 0..nets.size { is_on(at, fault) or not is_misread(at, netlist, board) }
 }
 
+// A board with just this fault would have given each capture so far.
+spec fn would_give_captures(fault: Fault, netlist: Netlist, board: Board) -> Bool {
+  nets = netlist.nets
+  fits_netlist = match fault {
+    :short(a, b) => a < b < nets.size
+    :open(net) => net < nets.size
+  }
+
+  fits_netlist and every at in 0..min(nets.size, board.captures.size) {
+    board.captures[at] is none
+      or board.captures[at] == match fault {
+        :short(a, b) if at == a or at == b => nets[a].code.bit_and(nets[b].code)
+        :open(net) if at == net => patterns.all_ones(netlist.vectors)
+        else => nets[at].code
+      }
+  }
+}
+
 pub fn diagnose(netlist: Netlist, board: Board) -> Diagnosis {
   require board.captures.size == netlist.nets.size
 
@@ -103,6 +121,13 @@ pub fn diagnose(netlist: Netlist, board: Board) -> Diagnosis {
 
   claim every finding in result.findings {
     every fault in finding.suspects { faults.is_suspect(fault, netlist, board) }
+  }
+
+  // Once a net has misread, a board's one real fault is listed, however few nets were captured.
+  claim every fault: Fault {
+    if not result.misread.is_empty() and would_give_captures(fault, netlist, board) {
+      is_listed(fault, result.findings)
+    }
   }
 
   // Shorts that read alike share one finding, which has their AND, and no suspect is listed twice.
