@@ -19,19 +19,16 @@
    boards, `load` refuses every netlist, since the wrong one could pass a bad board. Someone who's
    sure can load it into a new store and copy that store's `netlist` file, which nothing can check
    against those boards.
-5. **Should a short with a net that hasn't been captured be a suspect?** It isn't one. So a partly
-   captured board can have a single suspect that's wrong. With codes A 0110, B 0011 and C 0010, if A
-   and B are shorted and only A and C were captured, the report says `suspect: short A C`, and its
-   first line says that nets are missing. Naming every such short would make partial reports longer.
-6. **May a dead board's list of suspects be cut short?** The spec wants them all, so it isn't. That
+5. **May a dead board's list of suspects be cut short?** The spec wants them all, so it isn't. That
    can take gigabytes (README.md), and if memory runs out, the boards after it aren't reported.
-7. **Does anyone diagnose from another account?** Each board's folder and log can be read only by the
+6. **Does anyone diagnose from another account?** Each board's folder and log can be read only by the
    account that recorded it.
 
 ## Rules that must always hold
 1. Once the station is told that a capture is saved, it's never lost or changed, even if the power
    fails mid-board.
-2. The diagnosis names every short and every open that predicts what its nets read, and no others.
+2. The diagnosis names every short and every open that predicts what its nets read, and no others. A
+   short with a net that wasn't captured counts only if its other net misread.
 3. A short reads as the bitwise AND of its two nets' codes, and an open reads as all ones.
 4. A board whose captures all match has no suspects, and a board passes only if every net was
    captured and matched.
@@ -40,6 +37,8 @@
 6. A board's report after a crash is the same as it was before.
 7. Damaged files are reported, and never turned into a diagnosis.
 8. A board is only diagnosed against the netlist that it was recorded against.
+9. Once a net has misread, the report names every single short or open that would give just the
+   captures so far.
 
 ## Other rules
 - A store keeps its first netlist. Loading it again succeeds, and loading another is refused, even if
@@ -55,8 +54,11 @@
   recorded at once.
 - Starting a new board prints a line on standard error, which says that its log was created.
 - A board with no captures isn't listed, and it's an error to name one.
-- A partly captured board is diagnosed from the nets that it has, and a short is only a suspect once
-  both of its nets are captured. The board is `incomplete` unless a net has misread.
+- A partly captured board is `incomplete` unless a net has misread.
+- A short's nets are in the netlist's order. Shorts go by their first net and then their second, and
+  findings of shorts by their first suspect. Opens come after them.
+- "Most likely" is printed only in an ambiguous finding, and only when exactly one suspect explains
+  every misread.
 - Several opens aren't ambiguous, though they all read as ones, since each has its own net.
 - Boards are reported in the order given, or else by name, byte by byte.
 - A damaged board is reported on standard error and can't be recorded. The others are still

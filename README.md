@@ -39,7 +39,9 @@ SN3: fail, 1 net misread, only 2 of 4 nets captured
 
 A short is a suspect if both of its nets read the AND of their codes, and an open is one if its net
 read all ones. On SN2, the short of CLK and RESET reads as D0's own code, so D0 may be part of it. A
-net that misread and is in no suspect is listed as `unexplained`.
+short is also a suspect if one of its nets misread as that AND and the other wasn't captured, which
+is noted, as in `short CLK RESET (RESET not captured)`. A net that misread and is in no suspect is
+listed as `unexplained`.
 
 `record` prints `saved NET` once that capture is on disk, so a station can keep the pipe open and
 send captures as it takes them. After a crash, run `record` again with the rest of the board, or with
@@ -53,15 +55,18 @@ Each board's log has the netlist's fingerprint, so any other is refused.
 
 ## What's proved
 For any netlist and any captures:
-- The diagnosis holds every short and every open that's a suspect by the rule above, each once, and
+- The diagnosis holds every short and every open that's a suspect by the rules above, each once, and
   no others.
+- Once a net has misread, it holds every single short or open that would give just the captures so
+  far, however few nets were captured.
 - Shorts that would read alike share one finding, whose pattern is the AND of each one's two codes.
   Each open has a finding of its own.
 - A board passes exactly when every net was captured and read its code, and it then has no suspects.
   It fails exactly when a net misread, as it has if there's a suspect. Otherwise it's incomplete.
 - The misread nets are those that read something other than their codes, and the unexplained ones
   are those of them that are in no suspect. Each is listed once, in the netlist's order.
-- A suspect is the most likely exactly when no net but its own misread.
+- A suspect is the most likely exactly when it would give just the captures so far, and no other
+  short or open would.
 - A net is refused exactly when it has the wrong number of bits, a code of all ones, or another
   net's name or code.
 - A capture is accepted exactly when it has the right number of bits, and names a net that has no
@@ -80,8 +85,8 @@ which has proofs of its own, and on a disk that keeps what it syncs. That `saved
 nothing but those confirmations, and that a receipt describes its log, is only tested.
 
 ## What's only tested
-- Reading the text, printing the report and choosing the exit code. For generated boards, the whole
-  report is compared with a plain model's.
+- Reading the text, ordering the suspects, printing the report and choosing the exit code. For
+  generated boards, the whole report is compared with a plain model's.
 - Confirmed captures survive, and reports don't change, when a simulation kills the program, cuts the
   power or fails the disk at each file operation, for boards of up to 320 nets and 128 vectors. The
   power is also cut between batches, for boards of 1 to 128 vectors and of up to 4,000 nets.
@@ -108,6 +113,9 @@ until they're sent again.
 A board of 100,000 nets and 128 vectors took 0.4 s to record and 0.1 s to diagnose, and diagnosing
 2,000 boards of 2,000 nets took 2 s. Each confirmation takes three syncs, which came to about 1 ms,
 and captures that arrive together share them.
+
+On a partly captured board, each net that misread as a short might is tried against each net that
+wasn't captured. With 50,000 of each, that took 7 s.
 
 The worst case is a dead board that reads all zeros, where any two nets whose codes have no 1 in
 common are a suspect. Each suspect takes about 50 bytes of memory.

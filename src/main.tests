@@ -168,7 +168,7 @@ test "every board is reported, in order of name" with scenarios {
       B4: incomplete, 1 of 4 nets captured
       B5: fail, 1 net misread, only 1 of 4 nets captured
         A read 0100, expected 0110
-        unexplained: A
+        suspect: short A D (D not captured)
       """
     expect run_command("diagnose s") == CommandResult { exit_code: 1, stdout: "{report}\n" }
   })
@@ -225,7 +225,7 @@ test "a reader that goes away ends the tool with 141" with scenarios {
 
 // The model below works on the text of the patterns, and calls none of the program's code.
 data ModelNet { name: Text, code: Text, capture: Text? }
-data ModelFault { kind: Text, nets: List<Text>, reads: Text }
+data ModelFault { kind: Text, nets: List<Text>, reads: Text, note: Text = "" }
 
 fn and_of(a: Str, b: Str) -> Text {
   List.filled_by(a.size, at => if a[at] == '1' and b[at] == '1' { "1" } else { "0" }).join("")
@@ -237,8 +237,13 @@ fn model_suspects(nets: [ModelNet]) -> List<ModelFault> {
   for at, a in nets {
     for b in nets[at + 1..] {
       reads = and_of(a.code, b.code)
-      if a.capture == reads and b.capture == reads {
-        suspects.push(ModelFault { kind: "short", nets: [a.name, b.name], reads })
+      short = ModelFault { kind: "short", nets: [a.name, b.name], reads }
+      if a.capture == reads and b.capture == reads { suspects.push(short) }
+
+      for (one, other) in [(a, b), (b, a)] {
+        if one.capture == reads and reads != one.code and other.capture is none {
+          suspects.push(ModelFault { ..short, note: " ({other.name} not captured)" })
+        }
       }
     }
   }
@@ -269,18 +274,19 @@ fn model_report(name: Str, nets: [ModelNet]) -> CommandResult {
   var details = misread.map(net => "  {net.name} read {net.capture else ""}, expected {net.code}")
 
   suspects = model_suspects(nets)
+  explaining = suspects.filter(fault => misread.all(net => fault.nets.has(net.name)))
   for fault in suspects {
     alike = suspects.filter(
       other => other == fault or fault.kind == "short" and other.reads == fault.reads
     )
     if alike.size == 1 {
-      details.push("  suspect: {fault.kind} {fault.nets.join(" ")}")
+      details.push("  suspect: {fault.kind} {fault.nets.join(" ")}{fault.note}")
     } else if alike[0] == fault {
       details.push("  ambiguous: {alike.size} suspects would each read {fault.reads}")
       for other in alike {
-        explains_all = misread.all(net => other.nets.has(net.name))
-        note = if explains_all { " (most likely: it explains every misread)" } else { "" }
-        details.push("    short {other.nets.join(" ")}{note}")
+        is_likeliest = explaining == [other]
+        note = if is_likeliest { " (most likely: it explains every misread)" } else { "" }
+        details.push("    short {other.nets.join(" ")}{other.note}{note}")
       }
     }
   }
@@ -366,7 +372,7 @@ test "a power loss mid-board keeps each confirmed capture, and the report" with 
     station = stream_board("B1", "A 0010\nB 0010\n")
     expect station.stdout() == "saved A\nsaved B\n"
     before = run_command("diagnose s")
-    expect before.stdout.contains("suspect: short A B")
+    expect before.stdout.contains("short A B (most likely")
 
     scenarios.power_loss()
     expect run_command("diagnose s") == before

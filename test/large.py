@@ -41,6 +41,12 @@ assert details("wide", "pairs", in_pairs, 1) == [
     f"suspect: short N{net} N{net + 1}" for net in range(0, NET_COUNT, 2)
 ]
 
+# Only one net of each of the first thousand pairs was captured.
+halves = "".join(in_pairs.splitlines(keepends=True)[1:2000:2])
+assert details("wide", "halves", halves, 1) == [
+    f"suspect: short N{net} N{net + 1} (N{net} not captured)" for net in range(0, 2000, 2)
+]
+
 # Each net's code is its number, and every net reads as zero.
 numbers = range(2**12 - 1)
 run("load", "counting", text=lines(numbers, 12))

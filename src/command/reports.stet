@@ -23,7 +23,7 @@ internal fn write<E>(
 
   for finding in diagnosis.findings {
     if not finding.is_ambiguous() {
-      add("  suspect: {describe(finding.suspects[0], netlist)}\n")
+      add("  suspect: {describe(finding.suspects[0], netlist, board)}\n")
       continue
     }
 
@@ -36,7 +36,7 @@ internal fn write<E>(
         ""
       }
 
-      add("    {describe(fault, netlist)}{note}\n")
+      add("    {describe(fault, netlist, board)}{note}\n")
     }
   }
 
@@ -55,9 +55,16 @@ fn summary(netlist: Netlist, board: Board, diagnosis: Diagnosis) -> Text {
   }
 }
 
-fn describe(fault: Fault, netlist: Netlist) -> Text {
+fn describe(fault: Fault, netlist: Netlist, board: Board) -> Text {
   match fault {
-    :short(a, b) => "short {netlist.nets[a].name} {netlist.nets[b].name}"
+    :short(a, b) => {
+      var short = "short {netlist.nets[a].name} {netlist.nets[b].name}"
+      for net in [a, b] {
+        if board.captures[net] is none { short.add(" ({netlist.nets[net].name} not captured)") }
+      }
+
+      short
+    }
     :open(net) => "open {netlist.nets[net].name}"
   }
 }

@@ -17,7 +17,7 @@ pub data Diagnosis {
   verdict: Verdict,
   misread: List<Size>,  // the nets that read something other than their codes
   findings: List<Finding>,
-  most_likely: Fault?,      // the suspect that explains every misread by itself
+  most_likely: Fault?,      // the suspect that explains every misread, if just one does
   unexplained: List<Size>,  // the misread nets that no suspect touches
 }
 
@@ -63,23 +63,8 @@ spec fn is_on(net: Int, fault: Fault) -> Bool {
   }
 }
 
-// The board reads as a good one would if it had just this fault, whose nets have been captured.
-// This is worded from the board's side, and not by the rule for suspects.
-spec fn predicts_board(fault: Fault, netlist: Netlist, board: Board) -> Bool {
-  nets = netlist.nets
-  captures = board.captures
-  has_the_fault = match fault {
-    :short(a, b) => a < b < min(nets.size, captures.size)
-      and captures[a] == captures[b]
-      and captures[a] == nets[a].code.bit_and(nets[b].code)
-    :open(net) => net < captures.size and captures[net] == patterns.all_ones(netlist.vectors)
-  }
-
-  has_the_fault
-    and every at in 0..nets.size { is_on(at, fault) or not is_misread(at, netlist, board) }
-}
-
-// A board with just this fault would have given each capture so far.
+// A board with just this fault would have given each capture so far. This is worded from the
+// board's side, and not by the rule for suspects.
 spec fn would_give_captures(fault: Fault, netlist: Netlist, board: Board) -> Bool {
   nets = netlist.nets
   fits_netlist = match fault {
@@ -137,9 +122,15 @@ pub fn diagnose(netlist: Netlist, board: Board) -> Diagnosis {
 
   claim are_apart(result.findings)
 
-  // If a board has a single fault, that's the one that's called most likely. Otherwise none is.
+  // A fault is called most likely just when it would give a failing board's captures, and no other
+  // would.
   claim every fault: Fault {
-    (result.most_likely == fault) == predicts_board(fault, netlist, board)
+    (result.most_likely == fault)
+      == (not result.misread.is_empty()
+        and would_give_captures(fault, netlist, board)
+        and every other: Fault {
+          other == fault or not would_give_captures(other, netlist, board)
+        })
   }
 
   // A net is unexplained just when it misread and no suspect is on it.
@@ -169,11 +160,15 @@ pub fn diagnose(netlist: Netlist, board: Board) -> Diagnosis {
   }
 
   suspects = faults.suspects(netlist, board)
+  prove every fault: Fault {
+    would_give_captures(fault, netlist, board) == (suspects.has(fault) and explains(fault, misread))
+  }
+
   Diagnosis {
     verdict: :failed,
     misread,
     findings: findings_of(suspects, netlist),
-    most_likely: suspects.first_where(fault => misread.all(net => fault.touches(net))),
+    most_likely: only_explanation(misread, suspects),
     unexplained: untouched(misread, suspects),
   }
 }
@@ -250,6 +245,27 @@ fn findings_of(suspects: [Fault], netlist: Netlist) -> List<Finding> {
   }
 
   shorts.map((capture, alike) => Finding { capture, suspects: alike }) + opens
+}
+
+spec fn explains(fault: Fault, misread: [Size]) -> Bool {
+  every net in misread { is_on(net, fault) }
+}
+
+fn only_explanation(misread: [Size], suspects: [Fault]) -> Fault? {
+  proved require has_no_repeats(suspects)
+  claim if result is some(only) {
+    suspects.has(only) and every fault in suspects { explains(fault, misread) == (fault == only) }
+  }
+
+  claim if result is none {
+    every fault in suspects {
+      not explains(fault, misread)
+        or any other in suspects { other != fault and explains(other, misread) }
+    }
+  }
+
+  [only] = suspects.filter(fault => misread.all(net => fault.touches(net))) else return none
+  only
 }
 
 fn untouched(nets: [Size], suspects: [Fault]) -> List<Size> {

@@ -22,6 +22,11 @@ test "shorts that read alike are one ambiguous finding" {
   expect diagnosis.most_likely == :short(0, 1)
 }
 
+test "no suspect is the most likely if several explain every misread" {
+  expect diagnosis_of("A=0010 C=0010").most_likely is none
+  expect diagnosis_of("A=0010 B=0010").most_likely == :short(0, 1)
+}
+
 test "two opens aren't ambiguous, and neither explains the board" {
   diagnosis = diagnosis_of("A=1111 B=1111 C=0010 D=0001")
   expect diagnosis.findings.map(finding => finding.suspects) == [[:open(0)], [:open(1)]]

@@ -24,8 +24,12 @@ pub fn Fault.predicted_capture(self, netlist: Netlist) -> U128 {
   }
 }
 
-// The spec's rule: each net that the fault touches read exactly what the fault predicts.
 pub spec fn is_suspect(fault: Fault, netlist: Netlist, board: Board) -> Bool {
+  is_seen(fault, netlist, board) or is_half_seen(fault, netlist, board)
+}
+
+// Each net that the fault touches read exactly what the fault predicts.
+spec fn is_seen(fault: Fault, netlist: Netlist, board: Board) -> Bool {
   nets = netlist.nets
   captures = board.captures
   match fault {
@@ -35,6 +39,22 @@ pub spec fn is_suspect(fault: Fault, netlist: Netlist, board: Board) -> Bool {
       and captures[b] == nets[a].code.bit_and(nets[b].code)
     :open(net) => net < captures.size and captures[net] == patterns.all_ones(netlist.vectors)
   }
+}
+
+// One net of a short misread as the short predicts, and the other wasn't captured.
+spec fn is_half_seen(fault: Fault, netlist: Netlist, board: Board) -> Bool {
+  fault is :short(a, b)
+    and a < b
+    and (points_to(a, b, netlist, board) or points_to(b, a, netlist, board))
+}
+
+spec fn points_to(misread: Size, uncaptured: Size, netlist: Netlist, board: Board) -> Bool {
+  nets = netlist.nets
+  captures = board.captures
+  max(misread, uncaptured) < min(nets.size, captures.size)
+    and captures[misread] != nets[misread].code
+    and captures[misread] == nets[misread].code.bit_and(nets[uncaptured].code)
+    and captures[uncaptured] is none
 }
 
 pub spec fn has_no_repeats<T: Exact + Equal>(items: [T]) -> Bool {
@@ -55,15 +75,41 @@ pub fn suspects(netlist: Netlist, board: Board) -> List<Fault> {
   claim every fault in result { is_suspect(fault, netlist, board) }
   claim has_no_repeats(result)
 
+  var found = seen_faults(netlist, board)
+  half_seen = half_seen_shorts(netlist, board)
+  if half_seen.is_empty() { return found }
+
+  found.append(half_seen)
+  found.sort_by(fault => fault.nets())
+  found
+}
+
+fn Fault.nets(self) -> (Size, Size) {
+  match self {
+    :short(a, b) => (a, b)
+    :open(net) => (net, net)
+  }
+}
+
+// Returns them in the order of their nets.
+fn seen_faults(netlist: Netlist, board: Board) -> List<Fault> {
+  require board.captures.size == netlist.nets.size
+  claim every fault: Fault {
+    if is_seen(fault, netlist, board) { result.has(fault) }
+  }
+
+  claim every fault in result { is_seen(fault, netlist, board) }
+  claim has_no_repeats(result)
+
   // Shorted nets read alike, so only those that do are tried as pairs.
   alike = nets_by_capture(board.captures)
   all_ones = patterns.all_ones(netlist.vectors)
   var found = List<Fault>()
   for a, net in netlist.nets {
     invariant has_no_repeats(found) and every fault in found { first_net(fault) < a }
-    invariant every fault in found { is_suspect(fault, netlist, board) }
+    invariant every fault in found { is_seen(fault, netlist, board) }
     invariant every fault: Fault {
-      if is_suspect(fault, netlist, board) and first_net(fault) < a { found.has(fault) }
+      if is_seen(fault, netlist, board) and first_net(fault) < a { found.has(fault) }
     }
 
     capture = board.captures[a] else continue
@@ -87,13 +133,13 @@ pub fn suspects(netlist: Netlist, board: Board) -> List<Fault> {
           or fault is :short(first, tried) and first == a and partners[..at].has(tried)
       }
 
-      invariant every fault in found { is_suspect(fault, netlist, board) }
+      invariant every fault in found { is_seen(fault, netlist, board) }
       invariant every fault: Fault {
-        if is_suspect(fault, netlist, board) and first_net(fault) < a { found.has(fault) }
+        if is_seen(fault, netlist, board) and first_net(fault) < a { found.has(fault) }
       }
 
       invariant every tried in partners[..at] {
-        if is_suspect(:short(a, tried), netlist, board) { found.has(:short(a, tried)) }
+        if is_seen(:short(a, tried), netlist, board) { found.has(:short(a, tried)) }
       }
 
       if a < b and net.code.bit_and(netlist.nets[b].code) == capture { found.push(:short(a, b)) }
@@ -101,6 +147,80 @@ pub fn suspects(netlist: Netlist, board: Board) -> List<Fault> {
   }
 
   found
+}
+
+fn half_seen_shorts(netlist: Netlist, board: Board) -> List<Fault> {
+  require board.captures.size == netlist.nets.size
+  claim every fault: Fault {
+    if is_half_seen(fault, netlist, board) { result.has(fault) }
+  }
+
+  claim every fault in result { is_half_seen(fault, netlist, board) }
+  claim has_no_repeats(result)
+
+  uncaptured = uncaptured_nets(board.captures)
+  var found = List<Fault>()
+  for a, net in netlist.nets {
+    invariant has_no_repeats(found)
+    invariant every fault in found {
+      is_half_seen(fault, netlist, board) and captured_net(fault, board) < a
+    }
+
+    invariant every fault: Fault {
+      if is_half_seen(fault, netlist, board) and captured_net(fault, board) < a { found.has(fault) }
+    }
+
+    capture = board.captures[a] else continue
+
+    // A short can only clear bits, so a net that has gained one, as an open has, needs no search.
+    prove every other in netlist.nets {
+      net.code.bit_and(net.code.bit_and(other.code)) == net.code.bit_and(other.code)
+    } by {
+      and_only_clears(net.code, other.code)
+    }
+
+    if capture == net.code or net.code.bit_and(capture) != capture { continue }
+
+    for at, b in uncaptured {
+      invariant has_no_repeats(found)
+      invariant every fault in found {
+        is_half_seen(fault, netlist, board)
+          and (captured_net(fault, board) < a
+            or any tried in uncaptured[..at] { fault == short_of(a, tried) })
+      }
+
+      invariant every fault: Fault {
+        if is_half_seen(fault, netlist, board) and captured_net(fault, board) < a {
+          found.has(fault)
+        }
+      }
+
+      invariant every tried in uncaptured[..at] {
+        if points_to(a, tried, netlist, board) { found.has(short_of(a, tried)) }
+      }
+
+      if net.code.bit_and(netlist.nets[b].code) == capture { found.push(short_of(a, b)) }
+    }
+  }
+
+  found
+}
+
+fn short_of(a: Size, b: Size) -> Fault {
+  if a < b { :short(a, b) } else { :short(b, a) }
+}
+
+fn uncaptured_nets(captures: [U128?]) -> List<Size> {
+  claim every net in result { net < captures.size and captures[net] is none }
+  claim every net, capture in captures { capture is not none or result.has(net) }
+  claim has_no_repeats(result)
+
+  var uncaptured = List<Size>()
+  for net, capture in captures {
+    if capture is none { uncaptured.push(net) }
+  }
+
+  uncaptured
 }
 
 fn nets_by_capture(captures: [U128?]) -> Map<U128, List<Size>> {
@@ -127,6 +247,17 @@ spec fn first_net(fault: Fault) -> Int {
     :short(a, _) => a
     :open(net) => net
   }
+}
+
+spec fn captured_net(fault: Fault, board: Board) -> Int {
+  match fault {
+    :short(a, b) => if a < board.captures.size and board.captures[a] is none { b } else { a }
+    :open(net) => net
+  }
+}
+
+proof fn and_only_clears(code: U128, other: U128) {
+  claim code.bit_and(code.bit_and(other)) == code.bit_and(other)
 }
 
 proof fn and_is_not_all_ones(code: U128, other: U128, all_ones: U128) {

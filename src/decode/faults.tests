@@ -20,9 +20,14 @@ test "a short that reads as a third net's code makes that net a suspect too" {
     == [:short(0, 1), :short(0, 2), :short(1, 2)]
 }
 
-test "a short is no suspect if one of its nets read something else, or wasn't captured" {
+test "a short is no suspect if one of its nets read something else" {
   expect suspects_of(codes, "A=0100 B=0011 C=0010 D=1100").is_empty()
-  expect suspects_of(codes, "A=0100").is_empty()
+}
+
+test "a net that wasn't captured may be shorted to one that misread, and to no other" {
+  expect suspects_of(codes, "A=0100") == [:short(0, 3)]
+  expect suspects_of(codes, "B=0010 C=0010") == [:short(0, 1), :short(1, 2)]
+  expect suspects_of(codes, each("", "C=0010", "A=0000", "A=0111")).is_empty()
 }
 
 test "all 128 vectors count" {
