@@ -1017,3 +1017,29 @@ test "a first-release board whose files are all emptied is reported" with scenar
     expect_damaged("B1")
   })
 }
+
+test "a board that passed and then misread fails, and keeps its first captures" with scenarios {
+  with_tool(() => {
+    expect run_command("load s", input: named_codes).exit_code == 0
+    record_board("SN1", named_codes)
+    message = "RESET was already captured as 0011. Record a retest under a new board name"
+    expect run_command("record s SN1", input: "CLK 0110\nRESET 1111\nD0 1111\n")
+      == CommandResult { ..refusal(message), stdout: "saved CLK\n" }
+
+    retest = run_command("record s SN3", input: "D1 0000\nD1 1100\nCLK 0110\n")
+    expect retest.exit_code == 2 and retest.stdout == "saved D1\n" and retest.stderr.contains("D1")
+
+    expect run_command("show s SN1") == CommandResult { stdout: named_codes }
+    report = """
+      SN1: fail, readings conflict
+        conflict: RESET later read 1111
+      SN3: fail, 1 net misread, only 1 of 4 nets captured
+        D1 read 0000, expected 1100
+        ambiguous: 2 suspects would each read 0000
+          short RESET D1 (RESET not captured)
+          short D0 D1 (D0 not captured)
+        conflict: D1 later read 1100
+      """
+    expect run_command("diagnose s") == CommandResult { exit_code: 1, stdout: "{report}\n" }
+  })
+}
