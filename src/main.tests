@@ -258,19 +258,25 @@ fn model_suspects(nets: [ModelNet]) -> List<ModelFault> {
   suspects
 }
 
-fn model_summary(misread: Int, captured: Int, total: Int) -> Text {
+fn model_summary(misread: Int, has_conflict: Bool, captured: Int, total: Int) -> Text {
   progress = "{captured} of {total} nets captured"
-  if misread == 0 {
+  if misread == 0 and not has_conflict {
     return if captured == total { "pass" } else { "incomplete, {progress}" }
   }
 
-  failure = if misread == 1 { "fail, 1 net misread" } else { "fail, {misread} nets misread" }
+  failure = match misread {
+    0 => "fail, readings conflict"
+    1 => "fail, 1 net misread"
+    else => "fail, {misread} nets misread"
+  }
+
   if captured == total { failure } else { "{failure}, only {progress}" }
 }
 
-fn model_report(name: Str, nets: [ModelNet]) -> CommandResult {
+fn model_report(name: Str, nets: [ModelNet], conflicts: [Text] = []) -> CommandResult {
   misread = nets.filter(net => net.capture is not none and net.capture != net.code)
-  summary = model_summary(misread.size, nets.count(net => net.capture is not none), nets.size)
+  captured = nets.count(net => net.capture is not none)
+  summary = model_summary(misread.size, not conflicts.is_empty(), captured, nets.size)
   var details = misread.map(net => "  {net.name} read {net.capture else ""}, expected {net.code}")
 
   suspects = model_suspects(nets)
@@ -297,8 +303,13 @@ fn model_report(name: Str, nets: [ModelNet]) -> CommandResult {
     }
   }
 
+  details.extend(conflicts)
   CommandResult {
-    exit_code: if nets.all(net => net.capture == net.code) { 0 } else { 1 },
+    exit_code: if nets.all(net => net.capture == net.code) and conflicts.is_empty() {
+      0
+    } else {
+      1
+    },
     stdout: "{name}: {summary}\n" + details.map(line => "{line}\n").join(""),
   }
 }
@@ -1041,5 +1052,106 @@ test "a board that passed and then misread fails, and keeps its first captures" 
         conflict: D1 later read 1100
       """
     expect run_command("diagnose s") == CommandResult { exit_code: 1, stdout: "{report}\n" }
+  })
+}
+
+// Most lines are a net's code. The rest are misreads, or are refused for another reason.
+fn draw_line(edit rng: random.Rng) -> Text {
+  good = codes.lines()[rng.below(4)]
+  match rng.below(12) {
+    0 => "{good[..1]} 0000"
+    1 => "{good[..1]} 1111"
+    2 => "{good}1"
+    3 => "{good[..1]} 11x1"
+    4 => "Z 1111"
+    else => good
+  }
+}
+
+// Returns what `record` should print, which stops at the first line that it refuses.
+fn model_record(edit nets: List<ModelNet>, edit conflicts: List<Text>, lines: [Text]) -> Text {
+  var confirmed = ""
+  for line in lines {
+    (name, some(bits)) = line.cut(' ') else break
+    at = nets.find_where(net => net.name == name) else break
+    if bits.size != 4 or bits.has('x') { break }
+    if nets[at].capture is some(first) and first != bits {
+      conflicts.push_unique("  conflict: {name} later read {bits}")
+      break
+    }
+
+    nets[at].capture = bits
+    confirmed.add("saved {name}\n")
+  }
+
+  confirmed
+}
+
+test "whatever is sent under one name, the report has each reading that differed" (seed: u16)
+    with scenarios {
+  with_store(() => {
+    var rng = random.new(seed), conflicts = List<Text>()
+    var nets =
+      codes.lines().map(line => { ModelNet { name: line[..1], code: line[2..], capture: none } })
+
+    first_lines: List<Text> = codes.lines()[..each(1, 4)].map(line => line)
+    for run in 0..20 {
+      lines = if run == 0 { first_lines } else { List.filled_by(3, _ => draw_line(edit rng)) }
+      confirmed = model_record(edit nets, edit conflicts, lines)
+      result = run_command("record s B1", input: lines.map(line => "{line}\n").join(""))
+      expect result.stdout == confirmed
+      expect result.exit_code == if confirmed.count("\n") == lines.size { 0 } else { 2 }
+
+      if rng.below(3) == 0 { scenarios.power_loss() }
+      expect run_command("show s B1") == CommandResult { stdout: capture_lines(nets) }
+      expect run_command("diagnose s") == model_report("B1", nets, conflicts)
+    }
+  })
+}
+
+const d_conflicts = "B1: fail, readings conflict\n  conflict: D later read 1111\n"
+
+test "whatever fails, a board never passes once a reading was said to differ" with scenarios {
+  with_store(() => {
+    record_board("B1", each(codes, "A 0110\n"))
+    was_told = simulate(() => {
+      run_command("record s B1", input: "{codes}D 1111\n").stderr.contains("already captured")
+    })
+
+    // The station may send the reading again, and be told only then.
+    is_sent_again = each(false, true)
+    if is_sent_again {
+      retest = run_command("record s B1", input: "{codes}D 1111\n")
+      expect retest.stderr.contains("already captured")
+    }
+
+    scenarios.power_loss()
+    record_board("B1", codes)
+    result = run_command("diagnose s")
+    expect result == CommandResult { exit_code: 1, stdout: d_conflicts }
+      or not was_told and not is_sent_again and result == CommandResult { stdout: "B1: pass\n" }
+  })
+}
+
+test "damage to a reading that differed is reported" (damage: Damage, loses_note: Bool)
+    with scenarios {
+  with_store(() => {
+    record_board("B1", codes)
+    expect run_command("record s B1", input: "D 1111\n").exit_code == 2
+    expect run_command("diagnose s").stdout == d_conflicts
+
+    damage_records(damage)
+    if loses_note { scenarios.remove_file("s/boards/B1/captures.end") }
+    expect_damaged("B1")
+  })
+}
+
+test "a board doesn't pass on its own log from before a reading differed" with scenarios {
+  with_store(() => {
+    record_board("B1", codes)
+    copy_log("B1", "backup")
+    expect run_command("record s B1", input: "D 1111\n").exit_code == 2
+    copy_log("backup", "B1")
+    expect run_command("diagnose s B1") == refusal("B1: the board's captures are damaged")
   })
 }
