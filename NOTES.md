@@ -10,18 +10,14 @@
    board, if there is one, is marked as the most likely when it's one of several.
 2. **May a net's code be all ones?** Its open would read as a good net, so "every open that matches
    is listed" and "a good board has no suspects" couldn't both hold. Such a netlist is refused.
-3. **What is a retest?** The spec keeps every capture, and has one diagnosis for each board. So a
-   saved capture is never replaced, and a repaired board is recorded under a new name, such as
-   `SN1042.2`. If a board that passed is retested under its old name and fails, `record` refuses the
-   capture that differs and doesn't keep it, so the board is still reported as passing.
-4. **May a store that has lost its netlist take one on trust?** Logs from the first release don't
+3. **May a store that has lost its netlist take one on trust?** Logs from the first release don't
    say which netlist they were recorded against, and a damaged log can't. If a store has only such
    boards, `load` refuses every netlist, since the wrong one could pass a bad board. Someone who's
    sure can load it into a new store and copy that store's `netlist` file, which nothing can check
    against those boards.
-5. **May a dead board's list of suspects be cut short?** The spec wants them all, so it isn't. That
+4. **May a dead board's list of suspects be cut short?** The spec wants them all, so it isn't. That
    can take gigabytes (README.md), and if memory runs out, the boards after it aren't reported.
-6. **Does anyone diagnose from another account?** Each board's folder and log can be read only by the
+5. **Does anyone diagnose from another account?** Each board's folder and log can be read only by the
    account that recorded it.
 
 ## Rules that must always hold
@@ -31,7 +27,7 @@
    short with a net that wasn't captured counts only if its other net misread.
 3. A short reads as the bitwise AND of its two nets' codes, and an open reads as all ones.
 4. A board whose captures all match has no suspects, and a board passes only if every net was
-   captured and matched.
+   captured and matched, and none later read differently.
 5. When several faults would produce the same capture, the report names them all and says that it's
    ambiguous.
 6. A board's report after a crash is the same as it was before.
@@ -39,6 +35,8 @@
 8. A board is only diagnosed against the netlist that it was recorded against.
 9. Once a net has misread, the report names every single short or open that would give just the
    captures so far.
+10. Once `record` has said that a reading differs, that board never passes, even after a power loss.
+    Damage to the kept reading is reported.
 
 ## Other rules
 - A store keeps its first netlist. Loading it again succeeds, and loading another is refused, even if
@@ -49,12 +47,14 @@
 - A board's name is its folder's, so it's printable, has no slash and isn't `.` or `..`.
 - Captures may come in any order. Sending one again is confirmed again, and changes nothing.
 - `record` stops at the first line that it refuses, and the lines before that stay saved. Going on
-  could mix a retest's captures with the first test's.
+  could mix a retest's captures with the first test's. It keeps that line only if it's a conflict.
+- A board's conflicts are listed in the order received, and once for the same net and bits. Its other
+  nets can still be recorded.
 - Only one run may record a board at a time, and a second is refused. Different boards may be
   recorded at once.
 - Starting a new board prints a line on standard error, which says that its log was created.
 - A board with no captures isn't listed, and it's an error to name one.
-- A partly captured board is `incomplete` unless a net has misread.
+- A partly captured board is `incomplete` unless a net has misread or readings conflict.
 - A short's nets are in the netlist's order. Shorts go by their first net and then their second, and
   findings of shorts by their first suspect. Opens come after them.
 - "Most likely" is printed only in an ambiguous finding, and only when exactly one suspect explains

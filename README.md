@@ -47,6 +47,15 @@ listed as `unexplained`.
 send captures as it takes them. After a crash, run `record` again with the rest of the board, or with
 all of it. There's no separate step for recovery.
 
+A net's first capture is never replaced, so record a retest under a new name, such as `SN1.2`. If a
+later reading differs, `record` keeps it as a conflict, refuses it and stops. The board then fails for
+good, though `show`, the misreads and the suspects still go by the first captures:
+
+```text
+SN1: fail, readings conflict
+  conflict: RESET later read 1111
+```
+
 The exit code is 0 for success, 1 if `diagnose` reported a board that failed or is incomplete, and 2
 for an error.
 
@@ -61,8 +70,9 @@ For any netlist and any captures:
   far, however few nets were captured.
 - Shorts that would read alike share one finding, whose pattern is the AND of each one's two codes.
   Each open has a finding of its own.
-- A board passes exactly when every net was captured and read its code, and it then has no suspects.
-  It fails exactly when a net misread, as it has if there's a suspect. Otherwise it's incomplete.
+- A board passes exactly when every net was captured and read its code and there's no conflict, and
+  it then has no suspects. It fails exactly when there's a conflict or a net misread, as one has if
+  there's a suspect. Otherwise it's incomplete.
 - The misread nets are those that read something other than their codes, and the unexplained ones
   are those of them that are in no suspect. Each is listed once, in the netlist's order.
 - A suspect is the most likely exactly when it would give just the captures so far, and no other
@@ -71,13 +81,16 @@ For any netlist and any captures:
   net's name or code.
 - A capture is accepted exactly when it has the right number of bits, and names a net that has no
   different capture. It goes to that net alone, and never replaces another.
+- A reading is kept as a conflict exactly when it has the right number of bits, and names a net that
+  has a different capture. Conflicts are kept in order, each once, and none is dropped.
 
 These proofs stop at the diagnosis as a value, before it's printed. For what's saved:
 - Whatever captures are sent, in whatever batches, the records that are made of them replay to the
-  board that was recorded. A record with another netlist's fingerprint adds nothing to a board.
-  Any other is either replayed whole or refused.
+  board that was recorded, with its conflicts. A record with another netlist's fingerprint adds
+  nothing to a board. Any other is either replayed whole or refused.
 - A batch's captures are confirmed only after its record was given to the log, the log said that it
   was synced, and the board's receipt was saved. Just those before the first refusal are confirmed.
+  A conflict is refused only after those same steps.
 - The bytes that are saved for a netlist read back as the same nets and codes.
 
 These stop at the files. That a log gives back the records that it was given rests on `server/wal`,
@@ -90,6 +103,7 @@ nothing but those confirmations, and that a receipt describes its log, is only t
 - Confirmed captures survive, and reports don't change, when a simulation kills the program, cuts the
   power or fails the disk at each file operation, for boards of up to 320 nets and 128 vectors. The
   power is also cut between batches, for boards of 1 to 128 vectors and of up to 4,000 nets.
+- A conflict that `record` has reported survives the same faults, on a board of four nets.
 - Commands can run at the same time, and a board can be diagnosed while it's being recorded.
 - Different netlists get different fingerprints (SHA-256), and each command refuses a board or a
   netlist that doesn't match. Captures that the first release saved have none, so they can't be
@@ -99,15 +113,16 @@ nothing but those confirmations, and that a receipt describes its log, is only t
 ## What's checked at run time
 Each time a board is read, its records are checked against their checksums and the netlist's
 fingerprint, and against the board's receipt, which has the number of confirmed captures and a
-checksum of their records. So a log that has been changed, cut short, emptied, removed or replaced by
-another is reported, unless it still begins with every confirmed record. The netlist and the receipts
-have checksums of their own. Neither a log nor a receipt has its board's name, so if both are moved
-or copied to another name, they're read as that board's.
+checksum of their records and the conflicts'. So a log that has been changed, cut short, emptied,
+removed or replaced by another is reported, unless it still begins with all of those records. The
+netlist and the receipts have checksums of their own. Neither a log nor a receipt has its board's
+name, so if both are moved or copied to another name, they're read as that board's.
 
 A board has no receipt if that was removed, or if only the first release has recorded it. Its captures
 can then go missing without a report: if its last run crashed and the log is damaged, if
 `captures.end` is damaged along with the log, or if the board's folder is gone. The board can't pass
-until they're sent again.
+until they're sent again. But a board that loses both its receipt and a conflict in that way can
+pass, as can one whose log and receipt are both put back from before the conflict.
 
 ## Speed
 A board of 100,000 nets and 128 vectors took 0.4 s to record and 0.1 s to diagnose, and diagnosing

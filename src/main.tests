@@ -952,6 +952,14 @@ test "a store from the first release is still read and added to" with scenarios 
   })
 }
 
+test "a board from the first release keeps a reading that differs" with scenarios {
+  with_first_release_store(() => {
+    expect run_command("record s B1", input: "A 0110\n").exit_code == 2
+    scenarios.power_loss()
+    expect run_command("diagnose s").stdout.ends_with("  conflict: A later read 0110\n")
+  })
+}
+
 test "a receipt with only a number is still checked, and gains a checksum" with scenarios {
   with_first_release_store(() => {
     // The second release saved this, for two captures.
@@ -1052,6 +1060,19 @@ test "a board that passed and then misread fails, and keeps its first captures" 
         conflict: D1 later read 1100
       """
     expect run_command("diagnose s") == CommandResult { exit_code: 1, stdout: "{report}\n" }
+  })
+}
+
+test "a half-captured board with a conflict fails, and takes its other nets" with scenarios {
+  with_store(() => {
+    record_board("B1", "A 0110\n")
+    expect run_command("record s B1", input: "A 1111\n").exit_code == 2
+    conflict = "  conflict: A later read 1111\n"
+    expect run_command("diagnose s").stdout
+      == "B1: fail, readings conflict, only 1 of 4 nets captured\n{conflict}"
+
+    record_board("B1", codes)
+    expect run_command("diagnose s").stdout == "B1: fail, readings conflict\n{conflict}"
   })
 }
 

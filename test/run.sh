@@ -31,6 +31,11 @@ expect_exit 0 "$PROGRAM" record store bad < captures
 expect_exit 1 "$PROGRAM" diagnose store
 expect_text out 'suspect: open B'
 
+expect_exit 0 "$PROGRAM" record store retested nets
+expect_exit 2 "$PROGRAM" record store retested captures
+expect_exit 1 "$PROGRAM" diagnose store retested
+expect_text out 'conflict: B later read 1111'
+
 # A store keeps its first netlist, even if that file is removed.
 printf 'A 0110\n' > other
 rm store/netlist

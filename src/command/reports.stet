@@ -41,17 +41,25 @@ internal fn write<E>(
   }
 
   for at in diagnosis.unexplained { add("  unexplained: {netlist.nets[at].name}\n") }
+  for reading in board.conflicts {
+    add("  conflict: {reading.net} later read {reading.pattern.digits()}\n")
+  }
 }
 
 fn summary(netlist: Netlist, board: Board, diagnosis: Diagnosis) -> Text {
   captured = board.captured_count
   progress = "{captured} of {netlist.nets.size} nets captured"
-  misread = "{diagnosis.misread.size.with_noun("net", "nets")} misread"
+  reason = if diagnosis.misread.is_empty() {
+    "readings conflict"
+  } else {
+    "{diagnosis.misread.size.with_noun("net", "nets")} misread"
+  }
+
   match diagnosis.verdict {
     :passed => "pass"
     :incomplete => "incomplete, {progress}"
-    :failed if captured < netlist.nets.size => "fail, {misread}, only {progress}"
-    :failed => "fail, {misread}"
+    :failed if captured < netlist.nets.size => "fail, {reason}, only {progress}"
+    :failed => "fail, {reason}"
   }
 }
 

@@ -5,8 +5,13 @@ import u128 { U128 }
 import ./netlists { NetPattern, Netlist }
 import ./patterns { Pattern, VectorCount }
 
-// `captures` has what each net of the netlist read, or none if it hasn't been captured yet.
-pub type Board { pub readonly captures: List<U128?>, pub readonly captured_count: Size = 0 }
+// `captures` has what each net of the netlist first read, or none if it hasn't been captured yet.
+// `conflicts` has the later readings that differed, in the order that they came.
+pub type Board {
+  pub readonly captures: List<U128?>,
+  pub readonly captured_count: Size = 0,
+  pub readonly conflicts: List<NetPattern> = [],
+}
   claim @captured_count == @captures.count(capture => capture is not none)
 
 pub type CaptureRefusal =
@@ -17,6 +22,7 @@ pub type CaptureRefusal =
 pub fn Board.new(netlist: Netlist) -> Board {
   claim result.captures.size == netlist.nets.size
   claim every capture in result.captures { capture is none }
+  claim result.conflicts.is_empty()
 
   Board { captures: netlist.nets.map(_ => none) }
 }
@@ -30,8 +36,26 @@ pub spec fn has_room_for(captures: [U128?], entry: NetPattern, netlist: Netlist)
   }
 }
 
+// The entry has a bit for each vector, and names a net that has another capture.
+pub spec fn conflicts_with(captures: [U128?], entry: NetPattern, netlist: Netlist) -> Bool {
+  entry.pattern.vectors == netlist.vectors and any at, net in netlist.nets {
+    net.name == entry.net
+      and at < captures.size
+      and captures[at] is not none
+      and captures[at] != entry.pattern.bits
+  }
+}
+
+pub spec fn with_conflict(conflicts: [NetPattern], entry: NetPattern?) -> [NetPattern] {
+  if entry is some(reading) and not conflicts.has(reading) {
+    conflicts + [reading]
+  } else {
+    conflicts
+  }
+}
+
 // Returns false if the board already had this very capture, as it does when a station sends one
-// again after a crash.
+// again after a crash. One that conflicts is refused, but it's first added to `conflicts`.
 pub fn Board.add(edit self, netlist: Netlist, entry: NetPattern) -> Bool fails CaptureRefusal {
   require @captures.size == netlist.nets.size
   claim @captures.size == old @captures.size
@@ -50,11 +74,21 @@ pub fn Board.add(edit self, netlist: Netlist, entry: NetPattern) -> Bool fails C
   claim every at, capture in old @captures { capture is none or @captures[at] == capture }
   claim if fails or not result { @captures == old @captures }
 
+  // A reading that differs is kept, once. Nothing else is.
+  claim (fails CaptureRefusal.conflict(_)) == conflicts_with(old @captures, entry, netlist)
+  claim @conflicts
+    == if conflicts_with(old @captures, entry, netlist) {
+      with_conflict(old @conflicts, entry)
+    } else {
+      old @conflicts
+    }
+
   at = netlist.find(entry.net) else fail CaptureRefusal.unknown_net
   vectors = netlist.vectors
   if entry.pattern.vectors != vectors { fail CaptureRefusal.wrong_length(vectors) }
   if @captures[at] is some(saved) {
     if saved == entry.pattern.bits { return false }
+    @conflicts.push_unique(entry)
     fail CaptureRefusal.conflict(Pattern { bits: saved, vectors })
   }
 

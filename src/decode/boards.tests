@@ -1,4 +1,4 @@
-import ./samples { entry, netlist_of }
+import ./samples { board_of, entry, netlist_of }
 
 test "captures may come in any order, and more than once" {
   netlist = netlist_of("A=001 B=010 C=100")
@@ -22,4 +22,16 @@ test "a capture is refused if it doesn't fit the netlist, or would replace anoth
   })
 
   expect board.entries(netlist) == [entry("A=000")]
+}
+
+test "each reading that differs is kept once, in the order that it came" {
+  netlist = netlist_of("A=001 B=010")
+  var board = board_of(netlist, "A=001 B=010")
+  for reading in ["B=111", "A=111", "B=111", "B=000"] {
+    expect board.add(netlist, entry(reading)) fails :conflict(_)
+  }
+
+  expect board.add(netlist, entry("A=11")) fails :wrong_length(3)
+  expect not board.add(netlist, entry("B=010"))
+  expect board.conflicts == [entry("B=111"), entry("A=111"), entry("B=000")]
 }

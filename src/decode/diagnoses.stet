@@ -7,7 +7,8 @@ import ./faults { Fault, has_no_repeats }
 import ./netlists { Netlist }
 import ./patterns
 
-// A board is incomplete if nothing has misread so far, but some nets haven't been captured.
+// A board is incomplete if nothing has misread or conflicted so far, but some nets haven't been
+// captured.
 pub type Verdict = passed | failed | incomplete
 
 // The suspects that would all produce one capture.
@@ -87,13 +88,16 @@ pub fn diagnose(netlist: Netlist, board: Board) -> Diagnosis {
 
   spec all_match = every at, net in netlist.nets { board.captures[at] == net.code }
 
-  // A board passes just when every net was captured and read its code, and it then has no suspects.
-  claim (result.verdict is :passed) == all_match
+  // A board passes just when every net was captured and only ever read its code, and it then has no
+  // suspects.
+  claim (result.verdict is :passed) == (all_match and board.conflicts.is_empty())
   claim if all_match { result.findings.is_empty() }
 
-  // It fails just when a net misread, with a suspect or without. So the rest are incomplete.
+  // It fails just when readings conflict or a net misread, with a suspect or without. So the rest
+  // are incomplete.
   claim (result.verdict is :failed)
-    == any at in 0..netlist.nets.size { is_misread(at, netlist, board) }
+    == (not board.conflicts.is_empty()
+      or any at in 0..netlist.nets.size { is_misread(at, netlist, board) })
 
   // Each net that misread is listed once, in order, and no other is.
   claim is_rising(result.misread)
@@ -151,7 +155,13 @@ pub fn diagnose(netlist: Netlist, board: Board) -> Diagnosis {
   if misread.is_empty() {
     is_complete = board.captures.all(capture => capture is not none)
     return Diagnosis {
-      verdict: if is_complete { :passed } else { :incomplete },
+      verdict: if not board.conflicts.is_empty() {
+        :failed
+      } else if is_complete {
+        :passed
+      } else {
+        :incomplete
+      },
       misread,
       findings: [],
       most_likely: none,

@@ -2,7 +2,7 @@
 // touches a file.
 import bytes { Bytes }
 import u128 { U128 }
-import decode/boards { Board, CaptureRefusal, has_room_for, holds }
+import decode/boards { Board, CaptureRefusal, conflicts_with, has_room_for, holds, with_conflict }
 import decode/netlists { NetPattern, Netlist }
 import ./stores { Fingerprint, Store }
 
@@ -10,6 +10,8 @@ import ./stores { Fingerprint, Store }
 data Batch {
   captures: List<NetPattern>,
   netlist: Fingerprint? = none,  // The first release didn't save this.
+  // a reading that came after them, and differed from its net's first
+  conflict: NetPattern? = none,
 }
 
 Batch is Bytes { is_saved = true }
@@ -25,33 +27,49 @@ spec fn adds_up(before: [U128?], entries: [NetPattern], after: [U128?], netlist:
     }
 }
 
+// The batch takes a board from the captures `before` to those `after`.
+spec fn leads_to(before: [U128?], batch: Batch, after: [U128?], netlist: Netlist) -> Bool {
+  adds_up(before, batch.captures, after, netlist)
+    and if batch.conflict is some(reading) { conflicts_with(after, reading, netlist) }
+}
+
 internal data Accepted {
   count: Size,  // how many entries came before the first that was refused
   refusal: CaptureRefusal?,
   record: List<u8>?,  // what to add to the log, or none if nothing was new
 }
 
-// Adds entries to the board until one is refused.
+// Adds entries to the board until one is refused. If that one conflicts, it's in the record too.
 internal fn accept(edit board: Board, store: Store, entries: [NetPattern]) -> Accepted {
   require board.captures.size == store.netlist.nets.size
   claim result.count <= entries.size and (result.refusal is none) == (result.count == entries.size)
   claim if entries.get(result.count) is some(refused) {
     not has_room_for(board.captures, refused, store.netlist)
+      and (result.refusal is some(:conflict(_)))
+        == conflicts_with(board.captures, refused, store.netlist)
   }
 
   claim adds_up(old board.captures, entries[..result.count], board.captures, store.netlist)
+  claim board.conflicts == with_conflict(
+    old board.conflicts,
+    if result.refusal is some(:conflict(_)) { entries[result.count] } else { none },
+  )
+
   claim match result.record {
-    none => board.captures == old board.captures
+    none => board.captures == old board.captures and board.conflicts == old board.conflicts
     some(record) => any batch: Batch {
       bytes.spells(record, batch)
         and batch.netlist == store.fingerprint
-        and adds_up(old board.captures, batch.captures, board.captures, store.netlist)
+        and leads_to(old board.captures, batch, board.captures, store.netlist)
+        and board.conflicts == with_conflict(old board.conflicts, batch.conflict)
     }
   }
 
+  known_conflicts = board.conflicts.size
   var fresh = List<NetPattern>(), count: Size = 0, refusal: CaptureRefusal? = none
   for entry in entries {
     invariant adds_up(old board.captures, fresh, board.captures, store.netlist)
+    invariant board.conflicts == old board.conflicts
 
     is_new = board.add(store.netlist, entry) catch e {
       refusal = e
@@ -62,8 +80,9 @@ internal fn accept(edit board: Board, store: Store, entries: [NetPattern]) -> Ac
     count += 1
   }
 
-  if fresh.is_empty() { return Accepted { count, refusal, record: none } }
-  batch = Batch { captures: fresh, netlist: store.fingerprint }
+  conflict: NetPattern? = board.conflicts.get(known_conflicts)
+  if fresh.is_empty() and conflict is none { return Accepted { count, refusal, record: none } }
+  batch = Batch { captures: fresh, netlist: store.fingerprint, conflict }
   Accepted { count, refusal, record: bytes.encode(batch) }
 }
 
@@ -81,28 +100,32 @@ internal fn Replay.add(edit self, store: Store, record: [u8]) -> Bool {
   require @board.captures.size == store.netlist.nets.size
   claim @board.captures.size == store.netlist.nets.size
 
-  // A record that isn't for another netlist, and fits the board, adds just its captures.
+  // A record that isn't for another netlist, and fits the board, adds just its readings.
   claim every batch: Batch, after: List<U128?> {
     if bytes.spells(record, batch)
         and (batch.netlist is none or batch.netlist == store.fingerprint)
-        and adds_up(old @board.captures, batch.captures, after, store.netlist) {
-      result and @board.captures == after and @has_other_netlist == old @has_other_netlist
+        and leads_to(old @board.captures, batch, after, store.netlist) {
+      result
+        and @board.captures == after
+        and @board.conflicts == with_conflict(old @board.conflicts, batch.conflict)
+        and @has_other_netlist == old @has_other_netlist
     }
   }
 
   // One that's for another netlist adds none, and that's never forgotten.
   claim every batch: Batch {
     if bytes.spells(record, batch) and batch.netlist is some(other) and other != store.fingerprint {
-      @has_other_netlist and @board.captures == old @board.captures
+      @has_other_netlist and @board == old @board
     }
   }
 
   claim if old @has_other_netlist { @has_other_netlist }
 
-  // No record or capture is passed over without a word.
+  // No record or reading is passed over without a word.
   claim if result and not @has_other_netlist {
     bytes.try_decode<Batch>(record) is some(batch)
-      and adds_up(old @board.captures, batch.captures, @board.captures, store.netlist)
+      and leads_to(old @board.captures, batch, @board.captures, store.netlist)
+      and @board.conflicts == with_conflict(old @board.conflicts, batch.conflict)
   }
 
   batch = bytes.try_decode<Batch>(record) else return false
@@ -112,7 +135,12 @@ internal fn Replay.add(edit self, store: Store, record: [u8]) -> Bool {
   }
 
   if batch.netlist is not none { @has_this_netlist = true }
-  add_all(edit @board, store.netlist, batch.captures)
+  if not add_all(edit @board, store.netlist, batch.captures) { return false }
+
+  // The board keeps the conflict by refusing it, as it did when it was recorded.
+  reading = batch.conflict else return true
+  _ = @board.add(store.netlist, reading) catch e { return e is :conflict(_) }
+  false
 }
 
 fn add_all(edit board: Board, netlist: Netlist, entries: [NetPattern]) -> Bool {
@@ -120,6 +148,7 @@ fn add_all(edit board: Board, netlist: Netlist, entries: [NetPattern]) -> Bool {
   claim board.captures.size == netlist.nets.size
   claim if result {
     adds_up(old board.captures, entries, board.captures, netlist)
+      and board.conflicts == old board.conflicts
   }
 
   claim every after: List<U128?> {
@@ -128,6 +157,7 @@ fn add_all(edit board: Board, netlist: Netlist, entries: [NetPattern]) -> Bool {
 
   for at, entry in entries {
     invariant adds_up(old board.captures, entries[..at], board.captures, netlist)
+    invariant board.conflicts == old board.conflicts
 
     _ = board.add(netlist, entry) catch _ { return false }
   }
@@ -144,6 +174,7 @@ pub fn replays_as_recorded(store: Store, sent: [List<NetPattern>]) -> Bool {
   var recorded = Board.new(store.netlist), replay = Replay.new(store)
   for entries in sent {
     invariant replay.board.captures == recorded.captures and not replay.has_other_netlist
+    invariant replay.board.conflicts == recorded.conflicts
 
     accepted = accept(edit recorded, store, entries)
     if accepted.record is some(record) and not replay.add(store, record) { return false }

@@ -26,7 +26,8 @@ const log_halves: List<Text> = ["captures.0", "captures.1"]
 const closing_note = "captures.end"
 
 // Adds captures to a board until `next_batch` returns none. `confirm` is given each capture once
-// it's durable. If one is refused, those before it are still saved and confirmed.
+// it's durable. If one is refused, those before it are still saved and confirmed, and if it
+// conflicts it's saved with them.
 pub fn record<E>(
   store: Store,
   name: Str,
@@ -105,6 +106,9 @@ fn record_batch<E>(
   claim if succeeds {
     any tell_station(confirmed, _) returned _ { confirmed == batch }
   }
+
+  // A refusal waits for all of that too, so a conflict is durable before the station hears of it.
+  claim if fails LogError.refused(_, _) { tell_station called }
 
   accepted = batches.accept(edit board, store, batch)
   save(accepted.record)

@@ -35,7 +35,8 @@ internal fn read(store: Store, name: Str) -> Receipt? {
   Receipt { path, saved, is_met: false }
 }
 
-// `captures` is how many the board has with this record's.
+// `captures` is how many the board has with this record's. A record that only has a conflict leaves
+// that as it was, so it's the checksum that shows when one is lost.
 internal fn Receipt.follow(edit self, record: [u8], captures: Size) {
   @checksum = crc.crc32(@checksum, record)
   if captures == @saved.captures and (@saved.checksum is none or @saved.checksum == @checksum) {
