@@ -1176,3 +1176,35 @@ test "a board doesn't pass on its own log from before a reading differed" with s
     expect run_command("diagnose s B1") == refusal("B1: the board's captures are damaged")
   })
 }
+
+// Leaves a board as an earlier release did, which would start one of any name.
+fn record_old_board(name: Str, captures: Str) {
+  record_board("renamed", captures)
+  scenarios.main_host().run_function(() => {
+    io.rename("s/boards/renamed", "s/boards/{name}")
+    io.rename("s/receipts/renamed", "s/receipts/{name}")
+  })
+}
+
+fn lose_folder(name: Str) {
+  scenarios.main_host().run_function(() => io.remove_tree("s/boards/{name}"))
+}
+
+const like_a_save = ".x.0123456789abcdef.saving~"
+
+test "a stray .DS_Store isn't a damaged board" with scenarios {
+  with_tool(() => {
+    scenarios.write_file("s/receipts/.DS_Store", "junk\n")
+    expect run_command("load s nets") == CommandResult { stdout: "loaded 4 nets, 4 vectors\n" }
+    record_board("B1", codes)
+    expect run_command("diagnose s") == CommandResult { stdout: "B1: pass\n" }
+  })
+}
+
+test "a lost board is reported, though it's named like an unfinished save" with scenarios {
+  with_store(() => {
+    record_old_board(like_a_save, open_d)
+    lose_folder(like_a_save)
+    expect_damaged(like_a_save)
+  })
+}
