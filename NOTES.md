@@ -45,6 +45,8 @@
 - A net's name is one printable word, and case matters. A comment's `#` has to stand alone, so
   `#RESET` is a name.
 - A board's name is its folder's, so it's printable, has no slash and isn't `.` or `..`.
+- `record` refuses to start a board whose name begins with a dot, and makes nothing for it. A board
+  that already has such a name works like any other.
 - Captures may come in any order. Sending one again is confirmed again, and changes nothing.
 - `record` stops at the first line that it refuses, and the lines before that stay saved. Going on
   could mix a retest's captures with the first test's. It keeps that line only if it's a conflict.
@@ -68,5 +70,9 @@
 - A board whose folder is gone is damaged too. To take a board out of a store, move both
   `boards/NAME` and `receipts/NAME`.
 - A damaged receipt makes its board damaged until it's removed, and the next `record` makes it again.
-  Any other file that's put in `receipts/` is taken for a damaged receipt.
+  Any other file that's put in `receipts/` is taken for a damaged receipt, unless it's a dot file.
+- Every command passes over a dot file in `receipts/` that has no board's folder, unless it's a sound
+  receipt, which is reported as a lost board. One that can't be read might be, so it's an error.
+- A crash can leave a sound receipt there as `.NAME.HEX.saving~`. That's passed over too, so long as
+  NAME's log has the records that it was saved for. So move it as well when you take NAME out.
 - Damage that leaves every capture readable, as in the log's spare file, may go unreported.

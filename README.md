@@ -109,6 +109,8 @@ nothing but those confirmations, and that a receipt describes its log, is only t
   netlist that doesn't match. Captures that the first release saved have none, so they can't be
   checked (NOTES.md).
 - Damage is reported, as below.
+- A new board's name can't begin with a dot. Stray dot files in `receipts/` are passed over, and the
+  loss of an older board with such a name is reported (NOTES.md).
 
 ## What's checked at run time
 Each time a board is read, its records are checked against their checksums and the netlist's

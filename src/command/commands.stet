@@ -18,7 +18,8 @@ pub table Outcome | exit_code: u8 {
 
 // A board's name is also its folder's.
 pub type BoardName = Text
-  where is_board_name(it), "has to be a printable name for a folder, with no slash"
+  where is_board_name(it),
+    "has to be a printable name for a folder, with no slash, and not just a dot or two"
 
 fn is_board_name(name: Str) -> Bool {
   name is not "" | "." | ".." and not name.has('/') and lines.is_printable(name)

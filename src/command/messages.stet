@@ -60,6 +60,7 @@ fn of_wrong_length(net: Str, expected: Int) -> Text {
 fn of_log(failure: LogError) -> Text {
   match failure {
     :refused(net, refusal) => of_capture(net, refusal)
+    :dot_name => "a new board's name can't begin with a dot"
     :damaged => "the board's captures are damaged"
     :other_netlist => "the board was recorded against a different netlist"
     :busy => "another run is recording this board"

@@ -19,7 +19,13 @@ claim never uses wal.write except [record_batch]
 claim never uses tell_station except [record_batch]
 claim never uses wal.allow_losing_recent_writes
 
-pub type LogError = refused(net: Text, CaptureRefusal) | damaged | other_netlist | busy | not_saved
+pub type LogError =
+  | refused(net: Text, CaptureRefusal)
+  | dot_name
+  | damaged
+  | other_netlist
+  | busy
+  | not_saved
 
 const log_name = "captures"
 const log_halves: List<Text> = ["captures.0", "captures.1"]
@@ -36,6 +42,8 @@ pub fn record<E>(
 ) {
   // The log is the only copy of the captures, so no checkpoint may take the place of its records.
   claim before wal.run_writer(_, _) { wal.Writer.disable_checkpoints called }
+
+  if is_unused_dot_name(store, name) { fail LogError.dot_name }
 
   // The second call also syncs the store's folder, so that no capture can outlast the netlist.
   io.make_folders(receipts.folder(store), durable: false)
@@ -159,10 +167,14 @@ pub fn check_netlist(store: Store) {
 }
 
 fn read_log(store: Store, name: Str) -> Replay {
-  folder = board_folder(store, name)
+  if is_unused_dot_name(store, name) { return Replay.new(store) }
 
   // The receipt is read first, so that a recorder can't put it ahead of the log that's read.
-  receipt = receipts.read(store, name) else fail LogError.damaged
+  read_against(receipts.read(store, name) else fail LogError.damaged, store, name)
+}
+
+fn read_against(receipt: Receipt, store: Store, name: Str) -> Replay {
+  folder = board_folder(store, name)
   if not is_started(folder, receipt) { return Replay.new(store) }
 
   // A read is busy if a recorder changed the log under it, as one does when it starts.
@@ -215,11 +227,30 @@ fn is_started(folder: Path, receipt: Receipt) -> Bool {
   false
 }
 
-// Returns the names in order. A board may have no captures, if its first run saved none.
+// Other programs leave dot files in receipts/, and so does a save that's cut short. So a dot name
+// is a board's only if it has a folder, or a sound receipt of its own.
+fn is_unused_dot_name(store: Store, name: Str) -> Bool {
+  if not name.starts_with(".") or io.stat(board_folder(store, name))?.kind == :folder {
+    return false
+  }
+
+  receipt = receipts.read_if_sound(store, name) else return true
+  board_names(store).any(board => {
+    receipts.is_named_as_save_of(name, board) and has_log_for(receipt, store, board)
+  })
+}
+
+fn has_log_for(receipt: Receipt, store: Store, name: Str) -> Bool {
+  _ = read_against(receipt, store, name) catch LogError.damaged { return false }
+  true
+}
+
+// Returns the names in order. One has no captures if its first run saved none, or if it's only a
+// stray dot file's.
 pub fn board_names(store: Store) -> List<Text> {
   listed = io.list_names("{store.folder}/boards") catch io.Error { reason: :missing, .. } { [] }
   folders = listed.filter(name => may_be_folder(board_folder(store, name)))
-  var names = (folders + receipts.board_names(store)).sorted()
+  var names = (folders + receipts.file_names(store)).sorted()
   names.dedup()
   names
 }

@@ -7,6 +7,8 @@ import io
 import ./checksums
 import ./stores { Store }
 
+const uncut_name_size = 200  // An unfinished save's name has at least this much of its file's.
+
 data SavedReceipt {
   captures: Size,
   checksum: u32? = none,  // of the log's records that hold them. Older receipts don't have this.
@@ -61,7 +63,22 @@ internal fn Receipt.note(edit self, captures: Size) {
   }
 }
 
-internal fn board_names(store: Store) -> List<Text> {
-  names = io.list_names(folder(store)) catch io.Error { reason: :missing, .. } { return [] }
-  names.filter(name => not file_trees.is_unfinished(name))
+internal fn file_names(store: Store) -> List<Text> {
+  io.list_names(folder(store)) catch io.Error { reason: :missing, .. } { [] }
+}
+
+// Returns none unless there's a sound receipt by this name.
+internal fn read_if_sound(store: Store, name: Str) -> Receipt? {
+  if io.stat("{folder(store)}/{name}")?.kind != :file { return none }
+  receipt = try read(store, name)
+
+  // It's met already only if the file has just gone.
+  if receipt.is_met { none } else { receipt }
+}
+
+// `io.save` first writes a board's receipt to .BOARD.HEX.saving~, and cuts a long BOARD short.
+internal fn is_named_as_save_of(file_name: Str, board: Str) -> Bool {
+  stem = file_name.cut_last('.').0.cut_last('.').0
+  file_trees.is_unfinished(file_name)
+    and stem.first_bytes(uncut_name_size) == ".{board}".first_bytes(uncut_name_size)
 }
