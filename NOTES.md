@@ -1,24 +1,7 @@
 # Notes
 
 ## Open questions about the spec
-1. **Which captures does a suspect have to match?** The spec wants every fault "whose predicted
-   capture equals the observed one", and expects several to tie. If that meant the whole board's
-   captures, a tie could never happen, because distinct codes leave at most one single fault that
-   predicts them all. So a capture is taken to be one net's pattern, and a fault is a suspect when
-   each net that it touches read what it predicts. If A and B short and read as C's code, then A-C
-   and B-C are suspects too, since C may be part of that short. The suspect that predicts the whole
-   board, if there is one, is marked as the most likely when it's one of several.
-2. **May a net's code be all ones?** Its open would read as a good net, so "every open that matches
-   is listed" and "a good board has no suspects" couldn't both hold. Such a netlist is refused.
-3. **May a store that has lost its netlist take one on trust?** Logs from the first release don't
-   say which netlist they were recorded against, and a damaged log can't. If a store has only such
-   boards, `load` refuses every netlist, since the wrong one could pass a bad board. Someone who's
-   sure can load it into a new store and copy that store's `netlist` file, which nothing can check
-   against those boards.
-4. **May a dead board's list of suspects be cut short?** The spec wants them all, so it isn't. That
-   can take gigabytes (README.md), and if memory runs out, the boards after it aren't reported.
-5. **Does anyone diagnose from another account?** Each board's folder and log can be read only by the
-   account that recorded it.
+None.
 
 ## Rules that must always hold
 1. Once the station is told that a capture is saved, it's never lost or changed, even if the power
@@ -39,9 +22,18 @@
     Damage to the kept reading is reported.
 
 ## Other rules
+- A suspect is matched net by net, and not against the whole board. If A and B short and read as C's
+  code, then A-C and B-C are suspects too, since C may be part of that short.
+- A list of suspects is never cut short, even if it takes gigabytes. If memory runs out, the boards
+  after it aren't reported.
+- A netlist is refused if a code is all ones, since that net's open would read as good.
 - A store keeps its first netlist. Loading it again succeeds, and loading another is refused, even if
   only the order of the nets differs. That holds after the `netlist` file is removed, unless no
   board has any captures.
+- A store that has lost its netlist takes none on trust. Logs from the first release don't say which
+  netlist they had, and a damaged log can't, so with only such boards `load` refuses every netlist.
+  Someone who's sure can load it into a new store and copy that store's `netlist` file, which nothing
+  can check against those boards.
 - A net's name is one printable word, and case matters. A comment's `#` has to stand alone, so
   `#RESET` is a name.
 - A board's name is its folder's, so it's printable, has no slash and isn't `.` or `..`.

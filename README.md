@@ -62,6 +62,9 @@ for an error.
 A store keeps its first netlist. If its `netlist` file is damaged, rename that file and load it again.
 Each board's log has the netlist's fingerprint, so any other is refused.
 
+Record and diagnose from one account. Each board's folder and log can be read only by the account
+that recorded it.
+
 ## What's proved
 For any netlist and any captures:
 - The diagnosis holds every short and every open that's a suspect by the rules above, each once, and
