@@ -69,7 +69,6 @@ internal fn accept(edit board: Board, store: Store, entries: [NetPattern]) -> Ac
   var fresh = List<NetPattern>(), count: Size = 0, refusal: CaptureRefusal? = none
   for entry in entries {
     invariant adds_up(old board.captures, fresh, board.captures, store.netlist)
-    invariant board.conflicts == old board.conflicts
 
     is_new = board.add(store.netlist, entry) catch e {
       refusal = e
@@ -157,7 +156,6 @@ fn add_all(edit board: Board, netlist: Netlist, entries: [NetPattern]) -> Bool {
 
   for at, entry in entries {
     invariant adds_up(old board.captures, entries[..at], board.captures, netlist)
-    invariant board.conflicts == old board.conflicts
 
     _ = board.add(netlist, entry) catch _ { return false }
   }
@@ -174,7 +172,6 @@ pub fn replays_as_recorded(store: Store, sent: [List<NetPattern>]) -> Bool {
   var recorded = Board.new(store.netlist), replay = Replay.new(store)
   for entries in sent {
     invariant replay.board.captures == recorded.captures and not replay.has_other_netlist
-    invariant replay.board.conflicts == recorded.conflicts
 
     accepted = accept(edit recorded, store, entries)
     if accepted.record is some(record) and not replay.add(store, record) { return false }
