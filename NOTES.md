@@ -1,7 +1,10 @@
 # Notes
 
 ## Open questions about the spec
-None.
+1. **Is a receipt that a crash left behind a lost board?** It's a sound receipt in a dot file with no
+   folder, just as a lost board's is. Reporting it would break rule 6, so it's passed over (see the
+   other rules). The cost is that an old board named `.NAME.HEX.saving~` can still be lost without a
+   report, if there's also a board NAME whose log begins with the very same records.
 
 ## Rules that must always hold
 1. Once the station is told that a capture is saved, it's never lost or changed, even if the power
