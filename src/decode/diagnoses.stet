@@ -83,8 +83,33 @@ spec fn would_give_captures(fault: Fault, netlist: Netlist, board: Board) -> Boo
   }
 }
 
+// This doesn't look for suspects, so it's as quick on a dead board as on any other.
+pub fn verdict_of(netlist: Netlist, board: Board) -> Verdict {
+  require board.captures.size == netlist.nets.size
+  claim (result is :passed) == has_passed(netlist, board)
+  claim (result is :failed) == has_failed(netlist, board)
+
+  if not board.conflicts.is_empty() or not misread_nets(netlist, board).is_empty() {
+    return :failed
+  }
+
+  if board.captures.all(capture => capture is not none) { :passed } else { :incomplete }
+}
+
+internal spec fn has_passed(netlist: Netlist, board: Board) -> Bool {
+  board.conflicts.is_empty() and every at, net in netlist.nets {
+    at < board.captures.size and board.captures[at] == net.code
+  }
+}
+
+internal spec fn has_failed(netlist: Netlist, board: Board) -> Bool {
+  not board.conflicts.is_empty()
+    or any at in 0..netlist.nets.size { is_misread(at, netlist, board) }
+}
+
 pub fn diagnose(netlist: Netlist, board: Board) -> Diagnosis {
   require board.captures.size == netlist.nets.size
+  claim result.verdict == verdict_of(netlist, board)
 
   spec all_match = every at, net in netlist.nets { board.captures[at] == net.code }
 
@@ -151,22 +176,10 @@ pub fn diagnose(netlist: Netlist, board: Board) -> Diagnosis {
     if faults.is_suspect(fault, netlist, board) { result.verdict is :failed }
   }
 
+  verdict = verdict_of(netlist, board)
   misread = misread_nets(netlist, board)
   if misread.is_empty() {
-    is_complete = board.captures.all(capture => capture is not none)
-    return Diagnosis {
-      verdict: if not board.conflicts.is_empty() {
-        :failed
-      } else if is_complete {
-        :passed
-      } else {
-        :incomplete
-      },
-      misread,
-      findings: [],
-      most_likely: none,
-      unexplained: [],
-    }
+    return Diagnosis { verdict, misread, findings: [], most_likely: none, unexplained: [] }
   }
 
   suspects = faults.suspects(netlist, board)
@@ -175,7 +188,7 @@ pub fn diagnose(netlist: Netlist, board: Board) -> Diagnosis {
   }
 
   Diagnosis {
-    verdict: :failed,
+    verdict,
     misread,
     findings: findings_of(suspects, netlist),
     most_likely: only_explanation(misread, suspects),

@@ -1,7 +1,7 @@
 import u128 { U128 }
 import ./boards { Board }
 import ./faults { Fault }
-import ./samples { board_of, netlist_of }
+import ./samples { board_of, entry, netlist_of }
 
 fn diagnosis_of(captures: Str) -> Diagnosis {
   netlist = netlist_of("A=0110 B=0011 C=0010 D=1100")
@@ -12,6 +12,13 @@ test "a board passes only once every net has read its code" {
   expect diagnosis_of("A=0110 B=0011 C=0010 D=1100").verdict == :passed
   expect diagnosis_of(each("", "A=0110 B=0011 C=0010")).verdict == :incomplete
   expect diagnosis_of("A=0111").verdict == :failed
+}
+
+test "a conflict fails a board that misread nothing" {
+  netlist = netlist_of("A=01 B=10")
+  var board = board_of(netlist, each("A=01", "A=01 B=10"))
+  expect board.add(netlist, entry("A=11")) fails :conflict(_)
+  expect verdict_of(netlist, board) == :failed
 }
 
 test "shorts that read alike are one ambiguous finding" {
