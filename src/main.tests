@@ -1319,3 +1319,35 @@ test "a new board's name can't begin with a dot, and nothing is made for it" wit
     scenarios.main_host().run_function(() => { expect io.list_names("s") == ["netlist"] })
   })
 }
+
+// The last release before retests saved these, for `codes`. The log's padding has been cut short.
+const before_retests = embed "before_retests/"
+
+fn with_store_from_before_retests(scene: fn()) {
+  with_tool(() => {
+    for (name, contents) in before_retests {
+      path: Text = match name {
+        "netlist" => "s/netlist"
+        "receipt" => "s/receipts/B1"
+        else => "s/boards/B1/{name}"
+      }
+
+      scenarios.write_file(path, contents)
+    }
+
+    scene()
+  })
+}
+
+const old_details =
+  "  B read 1111, expected 0011\n  suspect: open B\n  conflict: A later read 0010\n"
+
+test "a store from before retests is still read and added to" with scenarios {
+  with_store_from_before_retests(() => {
+    expect run_command("diagnose s").stdout
+      == "B1: fail, 1 net misread, only 2 of 4 nets captured\n{old_details}"
+
+    record_board("B1", "C 0010\nD 1100\n")
+    expect run_command("diagnose s").stdout == "B1: fail, 1 net misread\n{old_details}"
+  })
+}

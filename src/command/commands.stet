@@ -58,7 +58,7 @@ pub fn record(folder: Path, name: BoardName, take input: io.Reader) {
 
 pub fn show(folder: Path, name: BoardName) {
   store = stores.open(folder)
-  entries = capture_logs.read(store, name).entries(store.netlist)
+  entries = capture_logs.read(store, name).latest.entries(store.netlist)
   if entries.is_empty() { fail Failure { message: "{name} has no captures" } }
   io.write_stdout(entries.map(entry => lines.format(entry)).join(""))
 }
@@ -75,21 +75,21 @@ pub fn diagnose(folder: Path, named: [BoardName]) -> Outcome {
 
   var has_error = false, has_all_passed = true
   for name in names {
-    board = messages.worded(() => capture_logs.read(store, name)) catch e {
+    history = messages.worded(() => capture_logs.read(store, name)) catch e {
       messages.print_error("{name}: {e.message}")
       has_error = true
       continue
     }
 
-    if board.captured_count == 0 {
+    if history.captured_count() == 0 {
       if named.is_empty() { continue }
       messages.print_error("{name} has no captures")
       has_error = true
       continue
     }
 
-    diagnosis = diagnoses.diagnose(store.netlist, board)
-    io.with_stdout(add => reports.write(name, store.netlist, board, diagnosis, add))
+    diagnosis = diagnoses.diagnose(store.netlist, history.latest)
+    io.with_stdout(add => reports.write(name, store.netlist, history.latest, diagnosis, add))
     if diagnosis.verdict is not :passed { has_all_passed = false }
   }
 

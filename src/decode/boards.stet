@@ -1,4 +1,4 @@
-// What has been captured from one board so far.
+// What has been captured from a board so far, in one test.
 pub module
 
 import u128 { U128 }

@@ -1,17 +1,19 @@
-// How captures become a log's records, and how the records become a board again. Nothing here
-// touches a file.
+// How captures and retests become a log's records, and how the records become a board's tests
+// again. Nothing here touches a file.
 import bytes { Bytes }
 import u128 { U128 }
 import decode/boards { Board, CaptureRefusal, conflicts_with, has_room_for, holds, with_conflict }
+import decode/histories { History, is_retest_of }
 import decode/netlists { NetPattern, Netlist }
 import ./stores { Fingerprint, Store }
 
-// A record of the log, which holds the captures that shared one sync.
+// A record of the log, which holds the captures that shared one sync, or else starts a test.
 data Batch {
   captures: List<NetPattern>,
   netlist: Fingerprint? = none,  // The first release didn't save this.
   // a reading that came after them, and differed from its net's first
   conflict: NetPattern? = none,
+  starts_test: Bool = false,  // The records after this one belong to the next test.
 }
 
 Batch is Bytes { is_saved = true }
@@ -29,8 +31,13 @@ spec fn adds_up(before: [U128?], entries: [NetPattern], after: [U128?], netlist:
 
 // The batch takes a board from the captures `before` to those `after`.
 spec fn leads_to(before: [U128?], batch: Batch, after: [U128?], netlist: Netlist) -> Bool {
-  adds_up(before, batch.captures, after, netlist)
+  not batch.starts_test
+    and adds_up(before, batch.captures, after, netlist)
     and if batch.conflict is some(reading) { conflicts_with(after, reading, netlist) }
+}
+
+spec fn is_bare_start(batch: Batch) -> Bool {
+  batch.starts_test and batch.captures.is_empty() and batch.conflict is none
 }
 
 internal data Accepted {
@@ -85,28 +92,58 @@ internal fn accept(edit board: Board, store: Store, entries: [NetPattern]) -> Ac
   Accepted { count, refusal, record: bytes.encode(batch) }
 }
 
+// Starts the board's next test, and returns what to add to the log. Returns none if the latest test
+// has no captures yet, since that one will do.
+internal fn start_test(edit history: History, store: Store) -> List<u8>? {
+  claim (result is none) == (old history.latest.captured_count == 0)
+  claim match result {
+    none => history == old history
+    some(record) => is_retest_of(old history, history, store.netlist) and any batch: Batch {
+      bytes.spells(record, batch) and batch.netlist == store.fingerprint and is_bare_start(batch)
+    }
+  }
+
+  if not history.start_test(store.netlist) { return none }
+  bytes.encode(Batch { captures: [], netlist: store.fingerprint, starts_test: true })
+}
+
 // What a log's records have added up to so far.
 internal type Replay {
-  internal readonly board: Board,
+  internal readonly history: History,
   internal readonly has_this_netlist: Bool = false,
   internal readonly has_other_netlist: Bool = false,
 }
 
-internal fn Replay.new(store: Store) -> Replay { Replay { board: Board.new(store.netlist) } }
+internal fn Replay.new(store: Store) -> Replay { Replay { history: History.new(store.netlist) } }
 
-// Returns false if the record isn't one that `accept` could have made.
+// Returns false if the record isn't one that `accept` or `start_test` could have made.
 internal fn Replay.add(edit self, store: Store, record: [u8]) -> Bool {
-  require @board.captures.size == store.netlist.nets.size
-  claim @board.captures.size == store.netlist.nets.size
+  require @history.latest.captures.size == store.netlist.nets.size
+  claim @history.latest.captures.size == store.netlist.nets.size
 
-  // A record that isn't for another netlist, and fits the board, adds just its readings.
+  // A record that isn't for another netlist, and fits the board, adds just its readings, and
+  // adds them to the latest test.
   claim every batch: Batch, after: List<U128?> {
     if bytes.spells(record, batch)
         and (batch.netlist is none or batch.netlist == store.fingerprint)
-        and leads_to(old @board.captures, batch, after, store.netlist) {
+        and leads_to(old @history.latest.captures, batch, after, store.netlist) {
       result
-        and @board.captures == after
-        and @board.conflicts == with_conflict(old @board.conflicts, batch.conflict)
+        and @history.earlier == old @history.earlier
+        and @history.latest.captures == after
+        and @history.latest.conflicts
+          == with_conflict(old @history.latest.conflicts, batch.conflict)
+        and @has_other_netlist == old @has_other_netlist
+    }
+  }
+
+  // One that starts a test does just that, if the latest has captures.
+  claim every batch: Batch {
+    if bytes.spells(record, batch)
+        and batch.netlist == store.fingerprint
+        and is_bare_start(batch)
+        and old @history.latest.captured_count > 0 {
+      result
+        and is_retest_of(old @history, @history, store.netlist)
         and @has_other_netlist == old @has_other_netlist
     }
   }
@@ -114,17 +151,23 @@ internal fn Replay.add(edit self, store: Store, record: [u8]) -> Bool {
   // One that's for another netlist adds none, and that's never forgotten.
   claim every batch: Batch {
     if bytes.spells(record, batch) and batch.netlist is some(other) and other != store.fingerprint {
-      @has_other_netlist and @board == old @board
+      @has_other_netlist and @history == old @history
     }
   }
 
   claim if old @has_other_netlist { @has_other_netlist }
 
-  // No record or reading is passed over without a word.
+  // No record or reading is passed over without a word, and none changes an earlier test.
   claim if result and not @has_other_netlist {
     bytes.try_decode<Batch>(record) is some(batch)
-      and leads_to(old @board.captures, batch, @board.captures, store.netlist)
-      and @board.conflicts == with_conflict(old @board.conflicts, batch.conflict)
+      and if batch.starts_test {
+        is_bare_start(batch) and is_retest_of(old @history, @history, store.netlist)
+      } else {
+        @history.earlier == old @history.earlier
+          and leads_to(old @history.latest.captures, batch, @history.latest.captures, store.netlist)
+          and @history.latest.conflicts
+            == with_conflict(old @history.latest.conflicts, batch.conflict)
+      }
   }
 
   batch = bytes.try_decode<Batch>(record) else return false
@@ -134,11 +177,17 @@ internal fn Replay.add(edit self, store: Store, record: [u8]) -> Bool {
   }
 
   if batch.netlist is not none { @has_this_netlist = true }
-  if not add_all(edit @board, store.netlist, batch.captures) { return false }
+  if batch.starts_test {
+    return batch.captures.is_empty()
+      and batch.conflict is none
+      and @history.start_test(store.netlist)
+  }
+
+  if not add_all(edit @history.latest, store.netlist, batch.captures) { return false }
 
   // The board keeps the conflict by refusing it, as it did when it was recorded.
   reading = batch.conflict else return true
-  _ = @board.add(store.netlist, reading) catch e { return e is :conflict(_) }
+  _ = @history.latest.add(store.netlist, reading) catch e { return e is :conflict(_) }
   false
 }
 
@@ -163,19 +212,25 @@ fn add_all(edit board: Board, netlist: Netlist, entries: [NetPattern]) -> Bool {
   true
 }
 
-// Whatever is sent, in whatever batches, the records replay to the board that was recorded. A crash
-// keeps the records of some first batches, and the next run goes on from their replay, so this
-// covers those too. It's only here to be proved.
-pub fn replays_as_recorded(store: Store, sent: [List<NetPattern>]) -> Bool {
+pub type Sent = captures(List<NetPattern>) | retest
+
+// Whatever is sent, in whatever batches and with whatever retests between them, the records replay
+// to the tests that were recorded. A crash keeps some first records, and the next run goes on from
+// their replay, so this covers those too. It's only here to be proved.
+pub fn replays_as_recorded(store: Store, sent: [Sent]) -> Bool {
   claim result
 
-  var recorded = Board.new(store.netlist), replay = Replay.new(store)
-  for entries in sent {
-    invariant replay.board.captures == recorded.captures and not replay.has_other_netlist
+  var recorded = History.new(store.netlist), replay = Replay.new(store)
+  for step in sent {
+    invariant replay.history == recorded and not replay.has_other_netlist
 
-    accepted = accept(edit recorded, store, entries)
-    if accepted.record is some(record) and not replay.add(store, record) { return false }
+    made = match step {
+      :captures(entries) => accept(edit recorded.latest, store, entries).record
+      :retest => start_test(edit recorded, store)
+    }
+
+    if made is some(record) and not replay.add(store, record) { return false }
   }
 
-  replay.board == recorded and not replay.has_other_netlist
+  replay.history == recorded and not replay.has_other_netlist
 }

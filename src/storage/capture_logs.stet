@@ -1,12 +1,13 @@
-// Each board's captures are in a write-ahead log of its own, in the folder boards/NAME. So the cost
-// of recording a board doesn't grow with the store, and damage to one log spares the other boards.
+// Each board's tests are in a write-ahead log of its own, in the folder boards/NAME. So the cost of
+// recording a board doesn't grow with the store, and damage to one log spares the other boards.
 pub module
 
 import backoff
 import error
 import io
 import tasks
-import decode/boards { Board, CaptureRefusal }
+import decode/boards { CaptureRefusal }
+import decode/histories { History }
 import decode/netlists { NetPattern }
 import server/wal
 import ./batches { Replay }
@@ -31,9 +32,9 @@ const log_name = "captures"
 const log_halves: List<Text> = ["captures.0", "captures.1"]
 const closing_note = "captures.end"
 
-// Adds captures to a board until `next_batch` returns none. `confirm` is given each capture once
-// it's durable. If one is refused, those before it are still saved and confirmed, and if it
-// conflicts it's saved with them.
+// Adds captures to a board's latest test until `next_batch` returns none. `confirm` is given each
+// capture once it's durable. If one is refused, those before it are still saved and confirmed, and
+// if it conflicts it's saved with them.
 pub fn record<E>(
   store: Store,
   name: Str,
@@ -64,31 +65,31 @@ pub fn record<E>(
   }
 
   check_receipt(receipt, replay)
-  var board = board_of(replay)
+  var history = history_of(replay)
   log.disable_checkpoints()
   with wal.Wal = edit log {
     // Canceling the writer closes the log and notes its length, so that a lost end is noticed.
     tasks.cancel_when(
-      () => record_all(edit board, edit receipt, store, next_batch, confirm),
+      () => record_all(edit history, edit receipt, store, next_batch, confirm),
       () => wal.run_writer(_ => false, _ => false),
     )
   }
 }
 
 fn record_all<E>(
-  edit board: Board,
+  edit history: History,
   edit receipt: Receipt,
   store: Store,
   next_batch: fn() -> List<NetPattern>? fails E,
   confirm: fn([NetPattern]) fails E,
 ) {
   while next_batch() is some(batch) {
-    record_batch(edit board, edit receipt, store, batch, confirm)
+    record_batch(edit history, edit receipt, store, batch, confirm)
   }
 }
 
 fn record_batch<E>(
-  edit board: Board,
+  edit history: History,
   edit receipt: Receipt,
   store: Store,
   batch: [NetPattern],
@@ -118,10 +119,10 @@ fn record_batch<E>(
   // A refusal waits for all of that too, so a conflict is durable before the station hears of it.
   claim if fails LogError.refused(_, _) { tell_station called }
 
-  accepted = batches.accept(edit board, store, batch)
+  accepted = batches.accept(edit history.latest, store, batch)
   save(accepted.record)
-  if accepted.record is some(record) { receipt.follow(record, board.captured_count) }
-  receipt.note(board.captured_count)
+  if accepted.record is some(record) { receipt.follow(record, history.captured_count()) }
+  receipt.note(history.captured_count())
   tell_station(batch[..accepted.count], confirm)
   if accepted.refusal is some(refusal) { fail LogError.refused(batch[accepted.count].net, refusal) }
 }
@@ -145,8 +146,8 @@ fn save(record: List<u8>?) {
   if not wal.wait_synced(wal.last_seq()) { fail LogError.not_saved }
 }
 
-// Returns the board's captures, of which there are none if it was never recorded.
-pub fn read(store: Store, name: Str) -> Board { board_of(read_log(store, name)) }
+// Returns the board's tests. If it was never recorded, that's one with no captures.
+pub fn read(store: Store, name: Str) -> History { history_of(read_log(store, name)) }
 
 // Fails unless the boards show that the store's netlist is the one that they were recorded against,
 // or there are no captures to tell.
@@ -160,7 +161,7 @@ pub fn check_netlist(store: Store) {
 
     if replay.has_other_netlist { fail StoreError.board_has_other_netlist(name) }
     if replay.has_this_netlist { is_vouched_for = true }
-    if replay.board.captured_count > 0 { has_captures = true }
+    if replay.history.captured_count() > 0 { has_captures = true }
   }
 
   if has_captures and not is_vouched_for { fail StoreError.unknown_netlist }
@@ -204,7 +205,7 @@ fn read_once(folder: Path, store: Store, take receipt: Receipt) -> (Replay, Rece
 // Takes the log's next record, and returns false if it can't be replayed.
 fn follow(edit replay: Replay, edit receipt: Receipt, store: Store, record: [u8]) -> Bool {
   if not replay.add(store, record) { return false }
-  receipt.follow(record, replay.board.captured_count)
+  receipt.follow(record, replay.history.captured_count())
   true
 }
 
@@ -268,12 +269,12 @@ fn check_receipt(receipt: Receipt, replay: Replay) {
   if not replay.has_other_netlist and not receipt.is_met { fail LogError.damaged }
 }
 
-fn board_of(take replay: Replay) -> Board {
+fn history_of(take replay: Replay) -> History {
   claim fails == replay.has_other_netlist
-  claim if succeeds { result == replay.board }
+  claim if succeeds { result == replay.history }
 
   if replay.has_other_netlist { fail LogError.other_netlist }
-  replay.board
+  replay.history
 }
 
 fn fail_to_open(e: error.Error) -> never {

@@ -10,7 +10,7 @@ import ./stores { Store }
 const uncut_name_size = 200  // An unfinished save's name has at least this much of its file's.
 
 data SavedReceipt {
-  captures: Size,
+  captures: Size,         // in all of its tests
   checksum: u32? = none,  // of the log's records that hold them. Older receipts don't have this.
 }
 
@@ -37,8 +37,8 @@ internal fn read(store: Store, name: Str) -> Receipt? {
   Receipt { path, saved, is_met: false }
 }
 
-// `captures` is how many the board has with this record's. A record that only has a conflict leaves
-// that as it was, so it's the checksum that shows when one is lost.
+// `captures` is how many the board has with this record's. A record that only has a conflict, or
+// starts a test, leaves that as it was, so it's the checksum that shows when one is lost.
 internal fn Receipt.follow(edit self, record: [u8], captures: Size) {
   @checksum = crc.crc32(@checksum, record)
   if captures == @saved.captures and (@saved.checksum is none or @saved.checksum == @checksum) {

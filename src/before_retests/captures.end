@@ -1,0 +1,2 @@
+
+3201524539 119 2 1 15

@@ -1,0 +1,49 @@
+// A board's tests, which are numbered from 1.
+pub module
+
+import ./boards { Board }
+import ./netlists { Netlist }
+
+// Only the latest test can be added to.
+pub type History {
+  pub readonly earlier: List<Board> = [],  // oldest first
+  pub latest: Board,
+  earlier_captures: Size = 0,
+}
+  claim @earlier_captures == @earlier.sum(board => board.captured_count)
+  claim every board in @earlier { board.captured_count > 0 }
+
+History is Equal
+
+pub fn History.new(netlist: Netlist) -> History {
+  claim result.earlier.is_empty() and is_blank(result.latest, netlist)
+
+  History { latest: Board.new(netlist) }
+}
+
+pub spec fn is_blank(board: Board, netlist: Netlist) -> Bool {
+  board.captures.size == netlist.nets.size
+    and board.conflicts.is_empty()
+    and every capture in board.captures { capture is none }
+}
+
+// `after` has each test of `before` as it was, and then one with nothing in it.
+pub spec fn is_retest_of(before: History, after: History, netlist: Netlist) -> Bool {
+  after.earlier == before.earlier + [before.latest] and is_blank(after.latest, netlist)
+}
+
+// Returns false, and starts none, if the latest test has no captures yet.
+pub fn History.start_test(edit self, netlist: Netlist) -> Bool {
+  claim result == (old @latest.captured_count > 0)
+  claim if result { is_retest_of(old self, self, netlist) } else { self == old self }
+
+  if @latest.captured_count == 0 { return false }
+  @earlier_captures += @latest.captured_count
+  @earlier.push(replace(edit @latest, Board.new(netlist)))
+  true
+}
+
+pub fn History.latest_number(self) -> Size { @earlier.size + 1 }
+
+// Counts the captures of every test.
+pub fn History.captured_count(self) -> Size { @earlier_captures + @latest.captured_count }
