@@ -8,6 +8,7 @@ import command/messages
 type Command =
   | load(store: cli.File, netlist: cli.File?)  // make a store from lines of NET CODE
   | record(store: cli.File, board: BoardName, captures: cli.File?)  // save lines of NET CAPTURE
+  | retest(store: cli.File, board: BoardName)  // start a board's next test
   | show(store: cli.File, board: BoardName)  // print a board's saved captures
   | diagnose(store: cli.File, boards: List<BoardName>)  // report on these boards, or on all
 
@@ -18,6 +19,7 @@ fn run(command: Command) -> Outcome {
     :load(store, netlist) => commands.load(store.path(), io.reader_or_stdin(netlist?.path()))
     :record(store, board, captures) =>
       commands.record(store.path(), board, io.reader_or_stdin(captures?.path()))
+    :retest(store, board) => commands.retest(store.path(), board)
     :show(store, board) => commands.show(store.path(), board)
     :diagnose(store, boards) => return commands.diagnose(store.path(), boards)
   }

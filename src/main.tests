@@ -111,8 +111,8 @@ test "recording stops at a bad line, and keeps what came before it" with scenari
     ("Z 0000", "Z isn't in the netlist"),
     ("C 001", "C needs 4 bits, one for each vector"),
     ("C 00x0", "line 2: the bits have to be 1 to 128 zeros and ones"),
-    ("A 1111", "A was already captured as 0110. Record a retest under a new board name"),
-    ("B 1111", "B was already captured as 0011. Record a retest under a new board name"),
+    ("A 1111", "A was already captured as 0110. Use `faultlog retest` to start a new test"),
+    ("B 1111", "B was already captured as 0011. Use `faultlog retest` to start a new test"),
   )
 
   with_store(() => {
@@ -1041,7 +1041,7 @@ test "a board that passed and then misread fails, and keeps its first captures" 
   with_tool(() => {
     expect run_command("load s", input: named_codes).exit_code == 0
     record_board("SN1", named_codes)
-    message = "RESET was already captured as 0011. Record a retest under a new board name"
+    message = "RESET was already captured as 0011. Use `faultlog retest` to start a new test"
     expect run_command("record s SN1", input: "CLK 0110\nRESET 1111\nD0 1111\n")
       == CommandResult { ..refusal(message), stdout: "saved CLK\n" }
 
@@ -1349,5 +1349,128 @@ test "a store from before retests is still read and added to" with scenarios {
 
     record_board("B1", "C 0010\nD 1100\n")
     expect run_command("diagnose s").stdout == "B1: fail, 1 net misread\n{old_details}"
+  })
+}
+
+fn started(name: Str, number: Int) -> CommandResult {
+  CommandResult { stdout: "{name}: test {number} started\n" }
+}
+
+fn retest_board(name: Str) { expect run_command("retest s {name}").exit_code == 0 }
+
+fn empty_test(name: Str, number: Int) -> CommandResult {
+  CommandResult {
+    exit_code: 1,
+    stdout: "{name}: incomplete, 0 of 4 nets captured (test {number})\n",
+  }
+}
+
+test "a retest starts empty whatever the last verdict, and is judged alone" with scenarios {
+  with_store(() => {
+    _ = run_command("record s B1", input: each(codes, shorted, "A 0110\n", "{codes}D 1111\n"))
+    expect run_command("retest s B1") == started("B1", 2)
+    expect run_command("diagnose s") == empty_test("B1", 2)
+
+    record_board("B1", codes)
+    expect run_command("diagnose s B1") == CommandResult { stdout: "B1: pass (test 2)\n" }
+    expect run_command("show s B1") == CommandResult { stdout: codes }
+  })
+}
+
+test "a retest that's repeated starts no other test until there's a capture" with scenarios {
+  with_store(() => {
+    record_board("B1", codes)
+    for number in 2..=4 {
+      expect run_command("retest s B1") == started("B1", number)
+      record_board("B1", "")
+      expect run_command("record s B1", input: "Z 0000\n").exit_code == 2
+      expect run_command("retest s B1") == started("B1", number)
+      record_board("B1", "A 0110\n")
+    }
+  })
+}
+
+test "a conflict fails its own test for good, and not the next" with scenarios {
+  with_store(() => {
+    record_board("B1", open_d)
+    retest_board("B1")
+    expect run_command("record s B1", input: "{codes}D 1111\n").stderr.contains("retest")
+    record_board("B1", codes)
+    expect run_command("diagnose s").stdout
+      == "B1: fail, readings conflict (test 2)\n  conflict: D later read 1111\n"
+
+    retest_board("B1")
+    record_board("B1", codes)
+    expect run_command("diagnose s") == CommandResult { stdout: "B1: pass (test 3)\n" }
+  })
+}
+
+test "SN1.2 is a board of its own, and not SN1's second test" with scenarios {
+  with_store(() => {
+    record_board("SN1", open_d)
+    record_board("SN1.2", codes)
+    expect run_command("retest s SN1") == started("SN1", 2)
+    expect run_command("diagnose s").stdout == empty_test("SN1", 2).stdout + "SN1.2: pass\n"
+  })
+}
+
+test "a board from an earlier release can be retested, even under a dot name" with scenarios {
+  scene = each(0..3)
+  if scene == 0 { with_first_release_store(() => check_retest("B1")) }
+  if scene == 1 { with_store_from_before_retests(() => check_retest("B1")) }
+  if scene == 2 {
+    with_store(() => {
+      record_old_board(".B1", open_d)
+      check_retest(".B1")
+    })
+  }
+}
+
+fn check_retest(name: Str) {
+  expect run_command("retest s {name}") == started(name, 2)
+  scenarios.power_loss()
+  record_board(name, codes)
+  expect run_command("diagnose s") == CommandResult { stdout: "{name}: pass (test 2)\n" }
+}
+
+// Returns the name of each file and folder in the store, with what's in it.
+fn store_contents() -> List<(Text, List<u8>?)> {
+  var names = List<Text>()
+  scenarios.main_host()
+    .run_function(() => { names = io.walk("s", _ => true).map(entry => entry.name) })
+
+  names.map(name => (name, scenarios.read_file_bytes("s/{name}")))
+}
+
+table Unfit      | message: Str {
+  never_recorded | "B1 has no captures"
+  sent_nothing   | "B1 has no captures"
+  cut_short      | "the board's captures are damaged"
+  lost           | "the board's captures are damaged"
+  other_netlist  | "the board was recorded against a different netlist"
+  being_recorded | "another run is recording this board"
+}
+
+test "a retest that's refused changes no file" with scenarios {
+  with_store(() => {
+    unfit = each(Unfit.all)
+    if unfit is not :never_recorded | :sent_nothing { _ = stream_board("B1", open_d) }
+
+    // After a power loss, opening the log would repair it.
+    if unfit is not :being_recorded { scenarios.power_loss() }
+    match unfit {
+      :never_recorded | :being_recorded => {}
+      :sent_nothing => record_board("B1", "")
+      :cut_short => damage_file(log_files[0], :shortened)
+      :lost => lose_folder("B1")
+      :other_netlist => {
+        _ = run_command("load other", input: other_netlists[0])
+        copy_file("other/netlist", "s/netlist")
+      }
+    }
+
+    before = store_contents()
+    expect run_command("retest s B1") == refusal(unfit.message)
+    expect store_contents() == before
   })
 }

@@ -2,12 +2,13 @@
 pub module
 
 import io
+import system
 import decode/diagnoses
 import decode/netlists { Netlist }
-import storage/capture_logs
+import storage/capture_logs { LogError }
 import storage/stores
 import ./lines { Batches }
-import ./messages { Failure, refused_line }
+import ./messages { Failure, no_captures, refused_line }
 import ./reports
 
 pub table Outcome | exit_code: u8 {
@@ -56,10 +57,25 @@ pub fn record(folder: Path, name: BoardName, take input: io.Reader) {
   )
 }
 
+pub fn retest(folder: Path, name: BoardName) {
+  started = capture_logs.retest(stores.open(folder), name) catch failure {
+    message: Text = match failure {
+      LogError(:not_saved) => "the disk didn't confirm the new test, so run `retest` again"
+      system.FsError(e) => "the new test couldn't be saved: {e}"
+      else => fail failure
+    }
+
+    fail Failure { message }
+  }
+
+  number = started else fail no_captures(name)
+  io.write_stdout("{name}: test {number} started\n")
+}
+
 pub fn show(folder: Path, name: BoardName) {
   store = stores.open(folder)
   entries = capture_logs.read(store, name).latest.entries(store.netlist)
-  if entries.is_empty() { fail Failure { message: "{name} has no captures" } }
+  if entries.is_empty() { fail no_captures(name) }
   io.write_stdout(entries.map(entry => lines.format(entry)).join(""))
 }
 
@@ -83,13 +99,16 @@ pub fn diagnose(folder: Path, named: [BoardName]) -> Outcome {
 
     if history.captured_count() == 0 {
       if named.is_empty() { continue }
-      messages.print_error("{name} has no captures")
+      messages.print_error(no_captures(name).message)
       has_error = true
       continue
     }
 
     diagnosis = diagnoses.diagnose(store.netlist, history.latest)
-    io.with_stdout(add => reports.write(name, store.netlist, history.latest, diagnosis, add))
+    number: Size? = if history.earlier.is_empty() { none } else { history.latest_number() }
+    io.with_stdout(
+      add => reports.write(name, number, store.netlist, history.latest, diagnosis, add)
+    )
     if diagnosis.verdict is not :passed { has_all_passed = false }
   }
 

@@ -35,6 +35,8 @@ internal fn refused_line(number: Int, reason: Str) -> Failure {
   Failure { message: "line {number}: {reason}" }
 }
 
+internal fn no_captures(board: Str) -> Failure { Failure { message: "{board} has no captures" } }
+
 internal fn of_net(net: Str, refusal: NetRefusal) -> Text {
   match refusal {
     :wrong_length(expected) => of_wrong_length(net, expected)
@@ -49,7 +51,7 @@ fn of_capture(net: Str, refusal: CaptureRefusal) -> Text {
     :unknown_net => "{net} isn't in the netlist"
     :wrong_length(expected) => of_wrong_length(net, expected)
     :conflict(saved) =>
-      "{net} was already captured as {saved.digits()}. Record a retest under a new board name"
+      "{net} was already captured as {saved.digits()}. Use `faultlog retest` to start a new test"
   }
 }
 

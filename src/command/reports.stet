@@ -9,12 +9,14 @@ import decode/patterns { Pattern }
 // Passes `add` a line at a time, since a dead board can have millions of suspects.
 internal fn write<E>(
   name: Str,
+  test_number: Size?,
   netlist: Netlist,
   board: Board,
   diagnosis: Diagnosis,
   add: fn([u8]) fails E,
 ) {
-  add("{name}: {summary(netlist, board, diagnosis)}\n")
+  ending = test_number.map(number => " (test {number})") else ""
+  add("{name}: {summary(netlist, board, diagnosis)}{ending}\n")
   for at in diagnosis.misread {
     net = netlist.nets[at]
     capture = board.captures[at] else panic("a net that misread was captured")

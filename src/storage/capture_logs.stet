@@ -14,9 +14,10 @@ import ./batches { Replay }
 import ./receipts { Receipt }
 import ./stores { Store, StoreError }
 
-// Only `record_batch` adds to a log or tells the station, so its claims cover every capture. They
-// can't see a direct call of `confirm`, so leave that to `tell_station`.
-claim never uses wal.write except [record_batch]
+// Only `record_batch` and `record_start` add to a log, and only the first tells the station, so its
+// claims cover every capture. They can't see a direct call of `confirm`, so leave that to
+// `tell_station`.
+claim never uses wal.write except [record_batch, record_start]
 claim never uses tell_station except [record_batch]
 claim never uses wal.allow_losing_recent_writes
 
@@ -46,6 +47,36 @@ pub fn record<E>(
 
   if is_unused_dot_name(store, name) { fail LogError.dot_name }
 
+  var (log, history, receipt) = open_log(store, name)
+  with wal.Wal = edit log {
+    tasks.cancel_when(
+      () => record_all(edit history, edit receipt, store, next_batch, confirm),
+      run_writer,
+    )
+  }
+}
+
+// Starts the board's next test, unless its latest has no captures yet. Returns the latest test's
+// number once its start is durable, or none if the board has never had a capture.
+pub fn retest(store: Store, name: Str) -> Size? {
+  claim before wal.run_writer(_, _) { wal.Writer.disable_checkpoints called }
+  claim if succeeds and result is some(number) {
+    last record_start returned started and started == number
+  }
+
+  // Opening a log can create or repair it, so a board that's to be refused is only read.
+  claim before open_log(_, _) { last read returned found and found.captured_count() > 0 }
+
+  if read(store, name).captured_count() == 0 { return none }
+
+  var (log, history, receipt) = open_log(store, name)
+  with wal.Wal = edit log {
+    tasks.cancel_when(() => record_start(edit history, edit receipt, store), run_writer)
+  }
+}
+
+// The log keeps other runs out until it's closed.
+fn open_log(store: Store, name: Str) -> (wal.Writer, History, Receipt) {
   // The second call also syncs the store's folder, so that no capture can outlast the netlist.
   io.make_folders(receipts.folder(store), durable: false)
   io.make_folders("{store.folder}/boards")
@@ -65,15 +96,35 @@ pub fn record<E>(
   }
 
   check_receipt(receipt, replay)
-  var history = history_of(replay)
+  history = history_of(replay)
   log.disable_checkpoints()
-  with wal.Wal = edit log {
-    // Canceling the writer closes the log and notes its length, so that a lost end is noticed.
-    tasks.cancel_when(
-      () => record_all(edit history, edit receipt, store, next_batch, confirm),
-      () => wal.run_writer(_ => false, _ => false),
-    )
+  (log, history, receipt)
+}
+
+// Canceling this closes the log and notes its length, so that a lost end is noticed.
+fn run_writer() { wal.run_writer(_ => false, _ => false) }
+
+// If no test needs starting, the latest is still made durable, since a crash may have cut its start
+// short.
+fn record_start(edit history: History, edit receipt: Receipt, store: Store) -> Size {
+  // The log gets the test's record once, and nothing else.
+  claim wal.write.calls.size <= 1
+  claim before wal.write(record) { last batches.start_test returned made and made == record }
+
+  // That's durable before the receipt is saved, and both are before this returns.
+  claim before Receipt.note(_, _) {
+    last batches.start_test returned made and any save(record) returned _ { record == made }
   }
+
+  claim if succeeds {
+    Receipt.note returned _ and result == history.latest_number()
+  }
+
+  made = batches.start_test(edit history, store)
+  save(made)
+  if made is some(record) { receipt.follow(record, history.captured_count()) }
+  receipt.note(history.captured_count())
+  history.latest_number()
 }
 
 fn record_all<E>(
