@@ -561,6 +561,7 @@ table Concurrent | arguments: Str  | input: Str {
   record         | "record s B1"   | "B 0010\nC 0010\n"
   conflicting    | "record s B1"   | "B 0011\n"
   new_board      | "record s B2"   | "A 1111\n"
+  retest         | "retest s B1"   | ""
   diagnose       | "diagnose s B1" | ""
 }
 
@@ -656,9 +657,10 @@ fn expect_damaged(name: Str) {
   message = "the board's captures are damaged"
   expect run_command("diagnose s") == refusal("{name}: {message}")
   expect run_command("show s {name}") == refusal(message)
+  expect run_command("retest s {name}") == refusal(message)
 
-  retest = run_command("record s {name}", input: codes)
-  expect retest.exit_code == 2 and retest.stdout == "" and retest.stderr.ends_with("{message}\n")
+  retry = run_command("record s {name}", input: codes)
+  expect retry.exit_code == 2 and retry.stdout == "" and retry.stderr.ends_with("{message}\n")
   expect run_command("diagnose s") == refusal("{name}: {message}")
 }
 
@@ -1251,6 +1253,7 @@ test "whatever else has a dot name in receipts/, every command passes over it" w
 fn expect_no_board(name: Str) {
   expect run_command("show s {name}") == refusal("{name} has no captures")
   expect run_command("diagnose s {name}") == refusal("{name} has no captures")
+  expect run_command("retest s {name}") == refusal("{name} has no captures")
   result = run_command("record s {name}", input: codes)
   expect result.exit_code == 2 and result.stdout == "" and result.stderr.contains("dot")
 }
@@ -1472,5 +1475,111 @@ test "a retest that's refused changes no file" with scenarios {
     before = store_contents()
     expect run_command("retest s B1") == refusal(unfit.message)
     expect store_contents() == before
+  })
+}
+
+test "whatever fails, a board is never judged by a test before one that was said to start"
+    with scenarios {
+  with_store(() => {
+    record_board("B1", codes)
+    was_told = simulate(() => run_command("retest s B1").stdout == started("B1", 2).stdout)
+
+    // The station may run it again, and be told only then.
+    is_run_again = each(false, true)
+    if is_run_again {
+      expect run_command("retest s B1").stdout == started("B1", 2).stdout
+    }
+
+    before = run_command("diagnose s")
+    scenarios.power_loss()
+    expect run_command("diagnose s") == before
+    expect before == empty_test("B1", 2)
+      or not was_told and not is_run_again and before == CommandResult { stdout: "B1: pass\n" }
+  })
+}
+
+test "whatever fails, a retest that was said to start isn't lost without a report" with scenarios {
+  with_store(() => {
+    record_board("B1", codes)
+    copy_log("B1", "backup")
+    was_told = simulate(() => run_command("retest s B1").stdout == started("B1", 2).stdout)
+    if not was_told {
+      expect run_command("retest s B1").stdout == started("B1", 2).stdout
+    }
+
+    scenarios.power_loss()
+    copy_log("backup", "B1")
+    expect run_command("diagnose s B1") == refusal("B1: the board's captures are damaged")
+  })
+}
+
+test "whatever fails, a capture that's confirmed when it's sent again is in the receipt"
+    with scenarios {
+  with_store(() => {
+    record_board("B1", "A 0110\n")
+    copy_log("B1", "backup")
+    was_told = simulate(() => run_command("record s B1", input: "B 1111\n").stdout == "saved B\n")
+    if not was_told { record_board("B1", "B 1111\n") }
+
+    scenarios.power_loss()
+    copy_log("backup", "B1")
+    expect run_command("diagnose s B1") == refusal("B1: the board's captures are damaged")
+  })
+}
+
+test "a retest on a full disk says that its test wasn't saved" with scenarios {
+  with_store(() => {
+    record_board("B1", codes)
+    scenarios.set_disk_fault(:full)
+    result = run_command("retest s B1")
+    expect result.exit_code == 2 and result.stdout == ""
+    expect result.stderr.contains("the new test couldn't be saved")
+    expect run_command("diagnose s") == CommandResult { stdout: "B1: pass\n" }
+  })
+}
+
+test "damage to an earlier test makes its board damaged" (damage: Damage) with scenarios {
+  with_store(() => {
+    record_board("B1", open_d)
+    retest_board("B1")
+    record_board("B1", "A 0110\n")
+    damage_records(damage)
+    expect_damaged("B1")
+  })
+}
+
+test "an empty test whose start is cut off is reported, if the receipt or the log's note is left"
+    with scenarios {
+  with_store(() => {
+    record_board("B1", codes)
+    first_test = scenarios.read_file_bytes(log_files[0]) else panic("it was recorded")
+    retest_board("B1")
+    scenarios.write_file(log_files[0], first_test)
+    scenarios.remove_file(each("s/receipts/B1", log_files[2]))
+    expect run_command("diagnose s") == refusal("B1: the board's captures are damaged")
+    expect_damaged("B1")
+  })
+}
+
+test "a retest makes a missing receipt again" with scenarios {
+  with_store(() => {
+    record_board("B1", codes)
+    retest_board("B1")
+    receipt = scenarios.read_file_bytes("s/receipts/B1")
+    scenarios.remove_file("s/receipts/B1")
+    expect run_command("retest s B1") == started("B1", 2)
+    expect scenarios.read_file_bytes("s/receipts/B1") == receipt
+  })
+}
+
+test "a board whose latest test is empty still shows which netlist the store had" with scenarios {
+  with_store(() => {
+    record_board("B1", codes)
+    retest_board("B1")
+    scenarios.remove_file("s/netlist")
+    expect run_command("load s", input: each(other_netlists))
+      == refusal("B1 was recorded against a different netlist, so load this one into a new store")
+    expect run_command("load s nets").exit_code == 0
+    expect run_command("diagnose s") == empty_test("B1", 2)
   })
 }

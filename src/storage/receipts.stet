@@ -20,6 +20,7 @@ SavedReceipt is Bytes { is_saved = true }
 internal type Receipt {
   path: Path,
   saved: SavedReceipt,
+  is_durable: Bool = false,        // whether this run has saved or synced the file
   checksum: u32 = 0,               // of the records so far
   internal readonly is_met: Bool,  // whether they begin with the ones that it was saved for
 }
@@ -55,12 +56,21 @@ internal fn Receipt.note(edit self, captures: Size) {
   }
 
   claim @saved == old @saved or io.save returned _
+  claim if succeeds and captures > 0 { @is_durable }
+  claim if @is_durable and not old @is_durable { io.save returned _ or io.sync_parent returned _ }
+
+  if captures == 0 { return }
 
   latest = SavedReceipt { captures, checksum: @checksum }
-  if captures > 0 and latest != @saved {
+  if latest != @saved {
     io.save(@path, checksums.add(bytes.encode(latest)))
     @saved = latest
+  } else if not @is_durable {
+    // The run that saved it may have stopped before its name was durable.
+    io.sync_parent(@path)
   }
+
+  @is_durable = true
 }
 
 internal fn file_names(store: Store) -> List<Text> {
