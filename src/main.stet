@@ -9,10 +9,15 @@ type Command =
   | load(store: cli.File, netlist: cli.File?)  // make a store from lines of NET CODE
   | record(store: cli.File, board: BoardName, captures: cli.File?)  // save lines of NET CAPTURE
   | retest(store: cli.File, board: BoardName)  // start a board's next test
-  | show(store: cli.File, board: BoardName)  // print a board's saved captures
+  | show(store: cli.File, board: BoardName, Show)  // print a board's saved captures
   | diagnose(store: cli.File, boards: List<BoardName>)  // report on these boards, or on all
 
+data Show {
+  test_number: Int?,  // show test N, and not the latest
+}
+
 Command is cli.Cli
+Show is cli.Cli { test_number as "--test N" }
 
 fn run(command: Command) -> Outcome {
   match command {
@@ -20,7 +25,7 @@ fn run(command: Command) -> Outcome {
     :record(store, board, captures) =>
       commands.record(store.path(), board, io.reader_or_stdin(captures?.path()))
     :retest(store, board) => commands.retest(store.path(), board)
-    :show(store, board) => commands.show(store.path(), board)
+    :show(store, board, show) => commands.show(store.path(), board, show.test_number)
     :diagnose(store, boards) => return commands.diagnose(store.path(), boards)
   }
 

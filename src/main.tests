@@ -657,6 +657,7 @@ fn expect_damaged(name: Str) {
   message = "the board's captures are damaged"
   expect run_command("diagnose s") == refusal("{name}: {message}")
   expect run_command("show s {name}") == refusal(message)
+  expect run_command("show s {name} --test 1") == refusal(message)
   expect run_command("retest s {name}") == refusal(message)
 
   retry = run_command("record s {name}", input: codes)
@@ -1581,5 +1582,25 @@ test "a board whose latest test is empty still shows which netlist the store had
       == refusal("B1 was recorded against a different netlist, so load this one into a new store")
     expect run_command("load s nets").exit_code == 0
     expect run_command("diagnose s") == empty_test("B1", 2)
+  })
+}
+
+test "show prints the test that's asked for, unless it's empty or doesn't exist" with scenarios {
+  with_store(() => {
+    expect run_command("show s B1 --test 1") == refusal("B1 has no captures")
+    record_board("B1", shorted)
+    retest_board("B1")
+    record_board("B1", "D 1111\n")
+    retest_board("B1")
+
+    expect run_command("show s B1 --test 1") == CommandResult { stdout: shorted }
+    expect run_command("show --test 2 s B1") == CommandResult { stdout: "D 1111\n" }
+    expect run_command("show s B1 --test 3") == refusal("B1 has no captures in test 3")
+    expect run_command("show s B1") == refusal("B1 has no captures in test 3")
+    for number in [4, 0, -1, Int.min_value(), Int.max_value()] {
+      expect run_command("show s B1 --test {number}") == refusal("B1 has no test {number}")
+    }
+
+    expect run_command("show s B1 --test last").exit_code == 2
   })
 }

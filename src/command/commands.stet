@@ -72,10 +72,19 @@ pub fn retest(folder: Path, name: BoardName) {
   io.write_stdout("{name}: test {number} started\n")
 }
 
-pub fn show(folder: Path, name: BoardName) {
+// Shows the latest test unless another's number is given.
+pub fn show(folder: Path, name: BoardName, test_number: Int?) {
   store = stores.open(folder)
-  entries = capture_logs.read(store, name).latest.entries(store.netlist)
-  if entries.is_empty() { fail no_captures(name) }
+  history = capture_logs.read(store, name)
+  if history.captured_count() == 0 { fail no_captures(name) }
+
+  number = test_number else history.latest_number()
+  board = history.get(number) else fail Failure { message: "{name} has no test {number}" }
+  entries = board.entries(store.netlist)
+  if entries.is_empty() {
+    fail Failure { message: "{name} has no captures in test {number}" }
+  }
+
   io.write_stdout(entries.map(entry => lines.format(entry)).join(""))
 }
 

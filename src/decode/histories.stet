@@ -47,3 +47,12 @@ pub fn History.latest_number(self) -> Size { @earlier.size + 1 }
 
 // Counts the captures of every test.
 pub fn History.captured_count(self) -> Size { @earlier_captures + @latest.captured_count }
+
+// Returns none if there's no test with this number.
+pub fn History.get(self, number: Int) -> read Board? {
+  claim (result is none) == (number < 1 or number > @earlier.size + 1)
+  claim if result is some(board) { board == (@earlier + [@latest])[number - 1] }
+
+  if number < 1 { return none }
+  if number == @latest_number() { @latest } else { @earlier.get(number - 1) }
+}
