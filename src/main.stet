@@ -11,6 +11,7 @@ type Command =
   | retest(store: cli.File, board: BoardName)  // start a board's next test
   | show(store: cli.File, board: BoardName, Show)  // print a board's saved captures
   | diagnose(store: cli.File, boards: List<BoardName>)  // report on these boards, or on all
+  | history(store: cli.File, board: BoardName)  // report on each of a board's tests
 
 data Show {
   test_number: Int?,  // show test N, and not the latest
@@ -27,6 +28,7 @@ fn run(command: Command) -> Outcome {
     :retest(store, board) => commands.retest(store.path(), board)
     :show(store, board, show) => commands.show(store.path(), board, show.test_number)
     :diagnose(store, boards) => return commands.diagnose(store.path(), boards)
+    :history(store, board) => return commands.history(store.path(), board)
   }
 
   :ok

@@ -656,6 +656,7 @@ const open_d = "A 0110\nB 0011\nC 0010\nD 1111\n"
 fn expect_damaged(name: Str) {
   message = "the board's captures are damaged"
   expect run_command("diagnose s") == refusal("{name}: {message}")
+  expect run_command("history s {name}") == refusal("{name}: {message}")
   expect run_command("show s {name}") == refusal(message)
   expect run_command("show s {name} --test 1") == refusal(message)
   expect run_command("retest s {name}") == refusal(message)
@@ -926,6 +927,7 @@ test "a board is never read or recorded against another netlist" with scenarios 
 
     message = "the board was recorded against a different netlist"
     expect run_command("diagnose s") == refusal("B1: {message}")
+    expect run_command("history s B1") == refusal("B1: {message}")
     expect run_command("show s B1") == refusal(message)
     expect run_command("record s B1", input: "A 0100\n") == refusal(message)
   })
@@ -1254,6 +1256,7 @@ test "whatever else has a dot name in receipts/, every command passes over it" w
 fn expect_no_board(name: Str) {
   expect run_command("show s {name}") == refusal("{name} has no captures")
   expect run_command("diagnose s {name}") == refusal("{name} has no captures")
+  expect run_command("history s {name}") == refusal("{name} has no captures")
   expect run_command("retest s {name}") == refusal("{name} has no captures")
   result = run_command("record s {name}", input: codes)
   expect result.exit_code == 2 and result.stdout == "" and result.stderr.contains("dot")
@@ -1602,5 +1605,62 @@ test "show prints the test that's asked for, unless it's empty or doesn't exist"
     }
 
     expect run_command("show s B1 --test last").exit_code == 2
+  })
+}
+
+fn record_two_repairs() {
+  expect run_command("load s", input: named_codes).stdout == "loaded 4 nets, 4 vectors\n"
+  first = run_command("record s SN1", input: "CLK 0010\nRESET 0010\nD0 0010\nD1 1100\nD0 1111\n")
+  expect first.exit_code == 2 and first.stderr.contains("retest")
+  expect first.stdout == "saved CLK\nsaved RESET\nsaved D0\nsaved D1\n"
+
+  expect run_command("retest s SN1") == started("SN1", 2)
+  expect run_command("record s SN1", input: "D1 1111\nD0 0010\nCLK 1111\n")
+    == CommandResult { stdout: "saved D1\nsaved D0\nsaved CLK\n" }
+
+  expect run_command("retest s SN1") == started("SN1", 3)
+  expect run_command("record s SN1", input: named_codes)
+    == CommandResult { stdout: "saved CLK\nsaved RESET\nsaved D0\nsaved D1\n" }
+}
+
+test "a board's history has each test's report, and what each repair changed" with scenarios {
+  with_tool(() => {
+    record_two_repairs()
+    report = """
+      SN1: fail, 2 nets misread (test 1)
+        CLK read 0010, expected 0110
+        RESET read 0010, expected 0011
+        ambiguous: 3 suspects would each read 0010
+          short CLK RESET (most likely: it explains every misread)
+          short CLK D0
+          short RESET D0
+        conflict: D0 later read 1111
+      SN1: fail, 2 nets misread, only 3 of 4 nets captured (test 2)
+        CLK read 1111, expected 0110
+        D1 read 1111, expected 1100
+        suspect: open CLK
+        suspect: open D1
+        newly misread: D1
+      SN1: pass (test 3)
+        cleared: CLK
+        cleared: RESET
+        cleared: D1
+      """
+    expect run_command("history s SN1") == CommandResult { stdout: "{report}\n" }
+    expect run_command("diagnose s SN1") == CommandResult { stdout: "SN1: pass (test 3)\n" }
+  })
+}
+
+test "whatever fails in a retest, the earlier test is reported as it was" with scenarios {
+  with_store_from_before_retests(() => {
+    first = run_command("history s B1").stdout
+    expect first == "B1: fail, 1 net misread, only 2 of 4 nets captured (test 1)\n{old_details}"
+    simulate(() => {
+      if run_command("retest s B1").exit_code == 0 { _ = run_command("record s B1", input: codes) }
+    })
+
+    scenarios.power_loss()
+    expect run_command("history s B1").stdout.starts_with(first)
+    expect run_command("show s B1 --test 1") == CommandResult { stdout: "A 0110\nB 1111\n" }
   })
 }

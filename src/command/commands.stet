@@ -4,9 +4,10 @@ pub module
 import io
 import system
 import decode/diagnoses
+import decode/histories { History }
 import decode/netlists { Netlist }
 import storage/capture_logs { LogError }
-import storage/stores
+import storage/stores { Store }
 import ./lines { Batches }
 import ./messages { Failure, no_captures, refused_line }
 import ./reports
@@ -75,11 +76,11 @@ pub fn retest(folder: Path, name: BoardName) {
 // Shows the latest test unless another's number is given.
 pub fn show(folder: Path, name: BoardName, test_number: Int?) {
   store = stores.open(folder)
-  history = capture_logs.read(store, name)
-  if history.captured_count() == 0 { fail no_captures(name) }
+  tests = capture_logs.read(store, name)
+  if tests.captured_count() == 0 { fail no_captures(name) }
 
-  number = test_number else history.latest_number()
-  board = history.get(number) else fail Failure { message: "{name} has no test {number}" }
+  number = test_number else tests.latest_number()
+  board = tests.get(number) else fail Failure { message: "{name} has no test {number}" }
   entries = board.entries(store.netlist)
   if entries.is_empty() {
     fail Failure { message: "{name} has no captures in test {number}" }
@@ -88,10 +89,24 @@ pub fn show(folder: Path, name: BoardName, test_number: Int?) {
   io.write_stdout(entries.map(entry => lines.format(entry)).join(""))
 }
 
-// Reports on the named boards, or on every board if none is named. A board that can't be read
-// doesn't hold back the others.
+// Reports on the latest test of each named board, or of every board if none is named.
 pub fn diagnose(folder: Path, named: [BoardName]) -> Outcome {
   store = stores.open(folder)
+  judge_boards(store, named, (name, tests) => {
+    io.with_stdout(add => reports.write_latest(name, store.netlist, tests, add))
+  })
+}
+
+pub fn history(folder: Path, board: BoardName) -> Outcome {
+  store = stores.open(folder)
+  judge_boards(store, [board], (name, tests) => {
+    io.with_stdout(add => reports.write_history(name, store.netlist, tests, add))
+  })
+}
+
+// Gives `report` each named board, or every board if none is named, and judges each by its latest
+// test. A board that can't be read doesn't hold back the others.
+fn judge_boards<E>(store: Store, named: [BoardName], report: fn(Str, History) fails E) -> Outcome {
   names: List<Text> = if named.is_empty() {
     capture_logs.board_names(store)
   } else {
@@ -100,25 +115,21 @@ pub fn diagnose(folder: Path, named: [BoardName]) -> Outcome {
 
   var has_error = false, has_all_passed = true
   for name in names {
-    history = messages.worded(() => capture_logs.read(store, name)) catch e {
+    tests = messages.worded(() => capture_logs.read(store, name)) catch e {
       messages.print_error("{name}: {e.message}")
       has_error = true
       continue
     }
 
-    if history.captured_count() == 0 {
+    if tests.captured_count() == 0 {
       if named.is_empty() { continue }
       messages.print_error(no_captures(name).message)
       has_error = true
       continue
     }
 
-    diagnosis = diagnoses.diagnose(store.netlist, history.latest)
-    number: Size? = if history.earlier.is_empty() { none } else { history.latest_number() }
-    io.with_stdout(
-      add => reports.write(name, number, store.netlist, history.latest, diagnosis, add)
-    )
-    if diagnosis.verdict is not :passed { has_all_passed = false }
+    report(name, tests)
+    if diagnoses.verdict_of(store.netlist, tests.latest) is not :passed { has_all_passed = false }
   }
 
   if has_error { :error } else if has_all_passed { :ok } else { :not_passed }

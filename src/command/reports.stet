@@ -3,18 +3,35 @@ import u128 { U128 }
 import decode/boards { Board }
 import decode/diagnoses { Diagnosis }
 import decode/faults { Fault }
+import decode/histories { History }
 import decode/netlists { Netlist }
 import decode/patterns { Pattern }
+import decode/repairs
+
+// A board's only test isn't numbered.
+internal fn write_latest<E>(name: Str, netlist: Netlist, history: History, add: fn([u8]) fails E) {
+  number: Size? = if history.earlier.is_empty() { none } else { history.latest_number() }
+  write(name, number, netlist, history.latest, add)
+}
+
+internal fn write_history<E>(name: Str, netlist: Netlist, history: History, add: fn([u8]) fails E) {
+  for number in 1..=history.latest_number() {
+    board = history.get(number) else panic("tests are numbered from 1 to the latest")
+    write(name, number, netlist, board, add)
+    for change in repairs.changes(netlist, history.earlier[..number - 1], board) {
+      label = match change.kind {
+        :cleared => "cleared"
+        :newly_misread => "newly misread"
+      }
+
+      add("  {label}: {netlist.nets[change.net].name}\n")
+    }
+  }
+}
 
 // Passes `add` a line at a time, since a dead board can have millions of suspects.
-internal fn write<E>(
-  name: Str,
-  test_number: Size?,
-  netlist: Netlist,
-  board: Board,
-  diagnosis: Diagnosis,
-  add: fn([u8]) fails E,
-) {
+fn write<E>(name: Str, test_number: Size?, netlist: Netlist, board: Board, add: fn([u8]) fails E) {
+  diagnosis = diagnoses.diagnose(netlist, board)
   ending = test_number.map(number => " (test {number})") else ""
   add("{name}: {summary(netlist, board, diagnosis)}{ending}\n")
   for at in diagnosis.misread {

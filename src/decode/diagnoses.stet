@@ -196,7 +196,7 @@ pub fn diagnose(netlist: Netlist, board: Board) -> Diagnosis {
   }
 }
 
-spec fn is_misread(at: Int, netlist: Netlist, board: Board) -> Bool {
+internal spec fn is_misread(at: Int, netlist: Netlist, board: Board) -> Bool {
   0 <= at < min(netlist.nets.size, board.captures.size)
     and board.captures[at] is some(capture)
     and capture != netlist.nets[at].code
