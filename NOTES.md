@@ -56,7 +56,7 @@ None.
 - Only `history` prints the `cleared` and `newly misread` lines. The two kinds are mixed, in the
   netlist's order.
 - `summary` leaves out any board that `diagnose` gives an error for, such as one with another
-  netlist. With no boards, it prints a line of zeros and exits with 0.
+  netlist. With no boards, it prints a line of zeros and exits with 0. Its numbers have no commas.
 - Starting a new board prints a line on standard error, which says that its log was created.
 - A board that has never had a capture isn't listed, and it's an error to name one.
 - A partly captured test is `incomplete` unless a net has misread or readings conflict.

@@ -12,6 +12,7 @@ type Command =
   | show(store: cli.File, board: BoardName, Show)  // print a board's saved captures
   | diagnose(store: cli.File, boards: List<BoardName>)  // report on these boards, or on all
   | history(store: cli.File, board: BoardName)  // report on each of a board's tests
+  | summary(store: cli.File)  // count the boards that pass, and the nets that misread
 
 data Show {
   test_number: Int?,  // show test N, and not the latest
@@ -29,6 +30,7 @@ fn run(command: Command) -> Outcome {
     :show(store, board, show) => commands.show(store.path(), board, show.test_number)
     :diagnose(store, boards) => return commands.diagnose(store.path(), boards)
     :history(store, board) => return commands.history(store.path(), board)
+    :summary(store) => return commands.summary(store.path())
   }
 
   :ok

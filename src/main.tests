@@ -653,10 +653,14 @@ const log_files: List<Text> = [
 // Only the last capture shows that this board is bad.
 const open_d = "A 0110\nB 0011\nC 0010\nD 1111\n"
 
+const no_boards = "0 boards: 0 pass, 0 pass after failing, 0 fail, 0 incomplete\n"
+
 fn expect_damaged(name: Str) {
   message = "the board's captures are damaged"
   expect run_command("diagnose s") == refusal("{name}: {message}")
   expect run_command("history s {name}") == refusal("{name}: {message}")
+  expect run_command("summary s")
+    == CommandResult { ..refusal("{name}: {message}"), stdout: no_boards }
   expect run_command("show s {name}") == refusal(message)
   expect run_command("show s {name} --test 1") == refusal(message)
   expect run_command("retest s {name}") == refusal(message)
@@ -1662,5 +1666,52 @@ test "whatever fails in a retest, the earlier test is reported as it was" with s
     scenarios.power_loss()
     expect run_command("history s B1").stdout.starts_with(first)
     expect run_command("show s B1 --test 1") == CommandResult { stdout: "A 0110\nB 1111\n" }
+  })
+}
+
+test "a summary counts a board once for each net that ever misread on it" with scenarios {
+  with_tool(() => {
+    record_two_repairs()
+    report = """
+      1 board: 0 pass, 1 pass after failing, 0 fail, 0 incomplete
+        CLK misread on 1 board
+        RESET misread on 1 board
+        D1 misread on 1 board
+      """
+    expect run_command("summary s") == CommandResult { stdout: "{report}\n" }
+  })
+}
+
+// Sends each test's captures, with a retest between them.
+fn record_tests(name: Str, tests: [Str]) {
+  for at, captures in tests {
+    if at > 0 { retest_board(name) }
+    _ = run_command("record s {name}", input: captures)
+  }
+}
+
+test "a summary goes by each board's latest test, and puts the worst net first" with scenarios {
+  with_store(() => {
+    expect run_command("summary s") == CommandResult { stdout: no_boards }
+
+    record_tests("good", [codes])
+    record_tests("was-incomplete", ["A 0110\n", codes])
+    record_tests("had-conflict", ["{codes}B 1111\n", "A 0110\n", codes])
+    record_tests("went-bad", [codes, open_d])
+    record_tests("waiting", ["A 0000\nD 0000\n", ""])
+    record_tests("never-captured", [""])
+    report = """
+      5 boards: 2 pass, 1 pass after failing, 1 fail, 1 incomplete
+        D misread on 2 boards
+        A misread on 1 board
+      """
+    expect run_command("summary s") == CommandResult { exit_code: 1, stdout: "{report}\n" }
+
+    record_tests("damaged", ["B 1111\nD 1111\n", codes])
+    damage_file("s/boards/damaged/captures.0", :shortened)
+    expect run_command("summary s") == CommandResult {
+      ..refusal("damaged: the board's captures are damaged"),
+      stdout: "{report}\n",
+    }
   })
 }

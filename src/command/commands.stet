@@ -4,7 +4,9 @@ pub module
 import io
 import system
 import decode/diagnoses
+import decode/faults
 import decode/histories { History }
+import decode/lots { Lot }
 import decode/netlists { Netlist }
 import storage/capture_logs { LogError }
 import storage/stores { Store }
@@ -102,6 +104,17 @@ pub fn history(folder: Path, board: BoardName) -> Outcome {
   judge_boards(store, [board], (name, tests) => {
     io.with_stdout(add => reports.write_history(name, store.netlist, tests, add))
   })
+}
+
+pub fn summary(folder: Path) -> Outcome {
+  // A dead board has millions of suspects, and nothing here needs them.
+  claim never uses faults.suspects
+
+  store = stores.open(folder)
+  var lot = Lot.new(store.netlist)
+  outcome = judge_boards(store, [], (_, tests) => lot.add(store.netlist, tests))
+  io.write_stdout(reports.of_lot(store.netlist, lot))
+  outcome
 }
 
 // Gives `report` each named board, or every board if none is named, and judges each by its latest

@@ -1,9 +1,10 @@
-// A board's diagnosis, as a technician reads it.
+// A board's diagnosis, its history and the lot's summary, as a technician reads them.
 import u128 { U128 }
 import decode/boards { Board }
 import decode/diagnoses { Diagnosis }
 import decode/faults { Fault }
 import decode/histories { History }
+import decode/lots { Lot, Standing }
 import decode/netlists { Netlist }
 import decode/patterns { Pattern }
 import decode/repairs
@@ -98,4 +99,31 @@ fn describe(fault: Fault, netlist: Netlist, board: Board) -> Text {
 
 fn digits(bits: U128, netlist: Netlist) -> Text {
   Pattern { bits, vectors: netlist.vectors }.digits()
+}
+
+internal fn of_lot(netlist: Netlist, lot: Lot) -> Text {
+  counts = Standing.all.map(standing => {
+    "{lot.standings.count(other => other == standing)} {label_of(standing)}"
+  })
+
+  var report = "{count_boards(lot.standings.size)}: {counts.join(", ")}\n"
+  for at in lot.worst_nets() {
+    report.add("  {netlist.nets[at].name} misread on {count_boards(lot.misreads[at])}\n")
+  }
+
+  report
+}
+
+// `with_noun` would put commas in a large count, and here they separate the counts.
+fn count_boards(count: Size) -> Text {
+  if count == 1 { "1 board" } else { "{count} boards" }
+}
+
+expect count_boards(1200) == "1200 boards"
+
+table label_of(standing: Standing) -> Str {
+  :passed               => "pass"
+  :passed_after_failing => "pass after failing"
+  :failed               => "fail"
+  :incomplete           => "incomplete"
 }
