@@ -1715,3 +1715,124 @@ test "a summary goes by each board's latest test, and puts the worst net first" 
     }
   })
 }
+
+// The model of retests is worded from the ticket, and also calls none of the program's code.
+data ModelTest { nets: List<ModelNet>, conflicts: List<Text> = [] }
+data ModelBoard { name: Text, tests: List<ModelTest> }
+
+fn blank_model_test() -> ModelTest {
+  ModelTest {
+    nets: codes.lines()
+      .map(line => { ModelNet { name: line[..1], code: line[2..], capture: none } }),
+  }
+}
+
+fn ModelNet.has_misread(self) -> Bool { @capture is not none and @capture != @code }
+
+fn ModelTest.is_empty(self) -> Bool { @nets.all(net => net.capture is none) }
+
+fn ModelTest.verdict(self) -> Text {
+  if not @conflicts.is_empty() or @nets.any(net => net.has_misread()) { return "fail" }
+  if @nets.any(net => net.capture is none) { "incomplete" } else { "pass" }
+}
+
+fn ModelBoard.report(self, at: Int, is_numbered: Bool) -> CommandResult {
+  plain = model_report(@name, @tests[at].nets, @tests[at].conflicts)
+  (first_line, some(rest)) = plain.stdout.cut('\n') else panic("a report has a line")
+  if is_numbered {
+    CommandResult { ..plain, stdout: "{first_line} (test {at + 1})\n{rest}" }
+  } else {
+    plain
+  }
+}
+
+fn ModelBoard.history(self) -> CommandResult {
+  var stdout = "", exit_code = 0, was_bad = Map<Text, Bool>()
+  for at, tested in @tests {
+    report = @report(at, true)
+    stdout.add(report.stdout)
+    exit_code = report.exit_code
+    for net in tested.nets.filter(net => net.capture is not none) {
+      is_bad = net.has_misread()
+      if was_bad.get(net.name) == true and not is_bad { stdout.add("  cleared: {net.name}\n") }
+      if was_bad.get(net.name) == false and is_bad { stdout.add("  newly misread: {net.name}\n") }
+      was_bad[net.name] = is_bad
+    }
+  }
+
+  CommandResult { exit_code, stdout }
+}
+
+fn model_lot(boards: [ModelBoard]) -> CommandResult {
+  standings: List<Text> = boards.map(board => {
+    verdicts = board.tests.map(tested => tested.verdict())
+    latest = verdicts[verdicts.size - 1]
+    if latest == "pass" and verdicts.has("fail") { "pass after failing" } else { latest }
+  })
+
+  counts = ["pass", "pass after failing", "fail", "incomplete"].map(
+    label => "{standings.count(standing => standing == label)} {label}"
+  )
+  var stdout = "{boards.size.with_noun("board")}: {counts.join(", ")}\n"
+  for count in reverse 1..boards.size + 1 {
+    for at, net in blank_model_test().nets {
+      if boards.count(board => board.tests.any(tested => tested.nets[at].has_misread())) == count {
+        stdout.add("  {net.name} misread on {count.with_noun("board")}\n")
+      }
+    }
+  }
+
+  has_all_passed = standings.all(standing => standing.starts_with("pass"))
+  CommandResult { exit_code: if has_all_passed { 0 } else { 1 }, stdout }
+}
+
+fn check_model_retest(edit board: ModelBoard) {
+  result = run_command("retest s {board.name}")
+  if board.tests[0].is_empty() {
+    expect result == refusal("{board.name} has no captures")
+    return
+  }
+
+  if not board.tests[board.tests.size - 1].is_empty() { board.tests.push(blank_model_test()) }
+  expect result == started(board.name, board.tests.size)
+}
+
+fn check_model_record(edit board: ModelBoard, lines: [Text]) {
+  edit latest = board.tests[board.tests.size - 1]
+  expect run_command("record s {board.name}", input: lines.join("\n")).stdout
+    == model_record(edit latest.nets, edit latest.conflicts, lines)
+}
+
+fn check_model_reports(all_boards: [ModelBoard]) {
+  boards = all_boards.filter(board => not board.tests[0].is_empty())
+  lot = model_lot(boards)
+  expect run_command("summary s") == lot
+
+  latest = boards.map(board => board.report(board.tests.size - 1, board.tests.size > 1).stdout)
+  expect run_command("diagnose s") == CommandResult { ..lot, stdout: latest.join("") }
+  for board in boards {
+    expect run_command("history s {board.name}") == board.history()
+    for at, tested in board.tests {
+      expect run_command("show s {board.name} --test {at + 1}").stdout == capture_lines(tested.nets)
+    }
+  }
+}
+
+test "whatever is recorded and retested, each command matches a plain model" (seed: u16)
+    with scenarios {
+  with_store(() => {
+    var rng = random.new(seed)
+    var boards = ["B1", "B2", "B3"].map(name => ModelBoard { name, tests: [blank_model_test()] })
+    for step in 1..=30 {
+      edit board = boards[rng.below(3)]
+      match rng.below(6) {
+        0 | 1 => check_model_retest(edit board)
+        2 => check_model_record(edit board, codes.lines().map(line => line))
+        else => check_model_record(edit board, List.filled_by(3, _ => draw_line(edit rng)))
+      }
+
+      if rng.below(4) == 0 { scenarios.power_loss() }
+      if step % 6 == 0 { check_model_reports(boards) }
+    }
+  })
+}
