@@ -3,6 +3,7 @@ pub module
 
 import ./boards { Board }
 import ./diagnoses { has_failed, has_passed, is_misread, verdict_of }
+import ./faults { has_no_repeats }
 import ./histories { History }
 import ./netlists { Netlist }
 
@@ -78,6 +79,8 @@ pub fn Lot.worst_nets(self) -> List<Size> {
 
   var nets = List<Size>()
   for at, count in @misreads {
+    invariant has_no_repeats(nets) and every net in nets { net < at }
+
     if count > 0 { nets.push(at) }
   }
 
