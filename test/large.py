@@ -1,6 +1,6 @@
 #!/usr/bin/env python3
-# Runs boards of 100,000 nets and 128 vectors through each command, and a dead board whose suspects
-# number in the hundreds of thousands.
+# Runs boards of 100,000 nets and 128 vectors through each command, a dead board whose suspects
+# number in the hundreds of thousands, and a retest of one that has 53 million.
 import itertools
 import os
 import random
@@ -10,8 +10,10 @@ PROGRAM = os.environ["PROGRAM"]
 NET_COUNT = 100_000
 
 
-def run(*arguments, text="", exit_code=0):
-    result = subprocess.run([PROGRAM, *arguments], input=text, capture_output=True, text=True)
+def run(*arguments, text="", exit_code=0, seconds=None):
+    result = subprocess.run(
+        [PROGRAM, *arguments], input=text, capture_output=True, text=True, timeout=seconds
+    )
     assert result.returncode == exit_code, result.stderr
     return result.stdout
 
@@ -47,6 +49,13 @@ assert details("wide", "halves", halves, 1) == [
     f"suspect: short N{net} N{net + 1} (N{net} not captured)" for net in range(0, 2000, 2)
 ]
 
+assert run("retest", "wide", "open") == "open: test 2 started\n"
+run("record", "wide", "open", text=lines(codes, 128))
+assert run("show", "wide", "open", "--test", "1") == all_open
+assert run("history", "wide", "open").endswith(
+    "open: pass (test 2)\n" + "".join(f"  cleared: N{net}\n" for net in range(NET_COUNT))
+)
+
 # Each net's code is its number, and every net reads as zero.
 numbers = range(2**12 - 1)
 run("load", "counting", text=lines(numbers, 12))
@@ -55,3 +64,19 @@ assert details("counting", "dead", lines([0] * len(numbers), 12), 1) == [
     f"ambiguous: {len(shorts)} suspects would each read {'0' * 12}",
     *shorts,
 ]
+
+# Finding this board's suspects takes 20 s, and none of these commands needs them.
+numbers = range(1, NET_COUNT + 1)
+run("load", "huge", text=lines(numbers, 17))
+run("record", "huge", "dead", text=lines([0] * NET_COUNT, 17))
+misreads = "".join(f"  N{net} misread on 1 board\n" for net in range(NET_COUNT))
+assert run("summary", "huge", exit_code=1, seconds=10) == (
+    "1 board: 0 pass, 0 pass after failing, 1 fail, 0 incomplete\n" + misreads
+)
+
+run("retest", "huge", "dead", seconds=10)
+run("record", "huge", "dead", text=lines(numbers, 17))
+assert run("diagnose", "huge", seconds=10) == "dead: pass (test 2)\n"
+assert run("summary", "huge", seconds=10) == (
+    "1 board: 0 pass, 1 pass after failing, 0 fail, 0 incomplete\n" + misreads
+)

@@ -36,6 +36,15 @@ expect_exit 2 "$PROGRAM" record store retested captures
 expect_exit 1 "$PROGRAM" diagnose store retested
 expect_text out 'conflict: B later read 1111'
 
+expect_exit 0 "$PROGRAM" retest store retested
+expect_text out 'retested: test 2 started'
+expect_exit 0 "$PROGRAM" record store retested nets
+expect_exit 0 "$PROGRAM" history store retested
+expect_text out 'retested: pass (test 2)'
+expect_exit 0 "$PROGRAM" show --test 1 store retested
+expect_exit 1 "$PROGRAM" summary store
+expect_text out '3 boards: 1 pass, 1 pass after failing, 1 fail, 0 incomplete'
+
 # A store keeps its first netlist, even if that file is removed.
 printf 'A 0110\n' > other
 rm store/netlist
