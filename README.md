@@ -6,9 +6,12 @@ shorts and opens that would produce what it read.
 Build it with `stet release -o out/faultlog`, and put `out` on your PATH.
 
     faultlog load STORE [NETLIST]            make the folder STORE for a netlist
-    faultlog record STORE BOARD [CAPTURES]   save a board's captures
-    faultlog show STORE BOARD                print them again
-    faultlog diagnose STORE [BOARDS...]      report on these boards, or on all
+    faultlog record STORE BOARD [CAPTURES]   save captures in a board's latest test
+    faultlog retest STORE BOARD              start its next test
+    faultlog show STORE BOARD [--test N]     print the latest test's captures, or test N's
+    faultlog diagnose STORE [BOARDS...]      report on the latest test of these boards, or of all
+    faultlog history STORE BOARD             report on each of a board's tests
+    faultlog summary STORE                   give the yield, and the nets that misread most
 
 Netlists and captures come from a file or from standard input. Each line has a net's name and a 0 or
 a 1 for each vector, of which there may be up to 128. Blank lines and `# comments` are skipped.
@@ -47,17 +50,17 @@ listed as `unexplained`.
 send captures as it takes them. After a crash, run `record` again with the rest of the board, or with
 all of it. There's no separate step for recovery.
 
-A net's first capture is never replaced, so record a retest under a new name, such as `SN1.2`. If a
-later reading differs, `record` keeps it as a conflict, refuses it and stops. The board then fails for
-good, though `show`, the misreads and the suspects still go by the first captures:
+A net's first capture in a test is never replaced. If a later reading differs, `record` keeps it as a
+conflict, refuses it and stops. That test then fails for good, though `show`, the misreads and the
+suspects still go by the first captures:
 
 ```text
 SN1: fail, readings conflict
   conflict: RESET later read 1111
 ```
 
-The exit code is 0 for success, 1 if `diagnose` reported a board that failed or is incomplete, and 2
-for an error.
+The exit code is 0 for success, 1 if `diagnose`, `history` or `summary` found a board whose latest
+test failed or is incomplete, and 2 for an error.
 
 A store keeps its first netlist. If its `netlist` file is damaged, rename that file and load it again.
 Each board's log has the netlist's fingerprint, so any other is refused.
@@ -65,8 +68,47 @@ Each board's log has the netlist's fingerprint, so any other is refused.
 Record and diagnose from one account. Each board's folder and log can be read only by the account
 that recorded it.
 
+## Retests
+After a repair, run `retest`, which starts the board's next test with no captures. It prints
+`SN3: test 2 started` once that's on disk, and from then on the board is judged by that test alone. If
+the latest test has no captures yet, it starts no other, so it can be repeated after a crash. It
+refuses a board that has never had a capture, is damaged, has another netlist or is being recorded.
+
+Going on from the first example:
+
+```sh
+faultlog retest store SN3
+printf 'CLK 0110\nRESET 0011\nD0 0010\nD1 1100\n' | faultlog record store SN3
+faultlog history store SN3
+faultlog summary store
+```
+
+The last two commands print:
+
+```text
+SN3: fail, 1 net misread, only 2 of 4 nets captured (test 1)
+  D1 read 1111, expected 1100
+  suspect: open D1
+SN3: pass (test 2)
+  cleared: D1
+3 boards: 1 pass, 1 pass after failing, 1 fail, 0 incomplete
+  CLK misread on 1 board
+  RESET misread on 1 board
+  D1 misread on 1 board
+```
+
+`history` compares each net that a test captured with the last earlier test that captured it. It's
+`cleared` if it misread then and reads its code now, and `newly misread` if the reverse.
+
+`summary` counts each board by its latest test, and a pass is "after failing" if any earlier test
+failed. A net's line counts the boards on which it misread in any test. A damaged board is reported
+on standard error, and isn't counted.
+
+A store from an earlier release opens with one test for each board. There's no going back, since
+those releases call a log damaged once this one has added to it.
+
 ## What's proved
-For any netlist and any captures:
+For any netlist and any captures in one test:
 - The diagnosis holds every short and every open that's a suspect by the rules above, each once, and
   no others.
 - Once a net has misread, it holds every single short or open that would give just the captures so
@@ -87,26 +129,43 @@ For any netlist and any captures:
 - A reading is kept as a conflict exactly when it has the right number of bits, and names a net that
   has a different capture. Conflicts are kept in order, each once, and none is dropped.
 
-These proofs stop at the diagnosis as a value, before it's printed. For what's saved:
-- Whatever captures are sent, in whatever batches, the records that are made of them replay to the
-  board that was recorded, with its conflicts. A record with another netlist's fingerprint adds
-  nothing to a board. Any other is either replayed whole or refused.
+Across a board's tests:
+- A retest keeps every test so far as it was, and adds an empty one, exactly when the latest has a
+  capture. Otherwise it changes no test.
+- Given a test and those before it, a net is cleared or newly misread exactly by the rule above, and
+  is listed once, in the netlist's order.
+- Each board that a summary is given is counted once. It passes or fails by the same rule as in its
+  latest test's diagnosis, and passes after failing exactly when it passes and an earlier test failed.
+- It adds one to the count of each net that misread in any of its tests, and to no other. The nets
+  that are listed are those with a count, highest first and then in the netlist's order.
+- `summary` never looks for suspects.
+
+These proofs stop at values, before they're printed. Which boards and tests each command picks is
+only tested. For what's saved:
+- Whatever captures are sent, in whatever batches and with whatever retests between them, the records
+  that are made of them replay to the tests that were recorded, with their conflicts. A record with
+  another netlist's fingerprint adds nothing to a board. Any other is either replayed whole or
+  refused, and one that's replayed changes no earlier test.
 - A batch's captures are confirmed only after its record was given to the log, the log said that it
   was synced, and the board's receipt was saved. Just those before the first refusal are confirmed.
-  A conflict is refused only after those same steps.
+  A conflict is refused, and a retest's number is given, only after those same steps.
 - The bytes that are saved for a netlist read back as the same nets and codes.
 
 These stop at the files. That a log gives back the records that it was given rests on `server/wal`,
-which has proofs of its own, and on a disk that keeps what it syncs. That `saved NET` is printed for
-nothing but those confirmations, and that a receipt describes its log, is only tested.
+which has proofs of its own, and on a disk that keeps what it syncs. That `saved NET` and
+`test N started` are printed for nothing but those confirmations, and that a receipt describes its
+log, is only tested.
 
 ## What's only tested
 - Reading the text, ordering the suspects, printing the report and choosing the exit code. For
-  generated boards, the whole report is compared with a plain model's.
+  generated boards, the whole report is compared with a plain model's. So are `diagnose`, `history`,
+  `summary` and `show`, over generated runs of captures, retests and power losses.
 - Confirmed captures survive, and reports don't change, when a simulation kills the program, cuts the
   power or fails the disk at each file operation, for boards of up to 320 nets and 128 vectors. The
   power is also cut between batches, for boards of 1 to 128 vectors and of up to 4,000 nets.
-- A conflict that `record` has reported survives the same faults, on a board of four nets.
+- A conflict that `record` has reported survives the same faults, on a board of four nets. So does a
+  test that `retest` has said started, and the test before it is reported as it was.
+- A `retest` that's refused changes no file.
 - Commands can run at the same time, and a board can be diagnosed while it's being recorded.
 - Different netlists get different fingerprints (SHA-256), and each command refuses a board or a
   netlist that doesn't match. Captures that the first release saved have none, so they can't be
@@ -118,27 +177,40 @@ nothing but those confirmations, and that a receipt describes its log, is only t
 ## What's checked at run time
 Each time a board is read, its records are checked against their checksums and the netlist's
 fingerprint, and against the board's receipt, which has the number of confirmed captures and a
-checksum of their records and the conflicts'. So a log that has been changed, cut short, emptied,
-removed or replaced by another is reported, unless it still begins with all of those records. The
-netlist and the receipts have checksums of their own. Neither a log nor a receipt has its board's
-name, so if both are moved or copied to another name, they're read as that board's.
+checksum of the records of its captures, conflicts and retests. So a log that has been changed, cut
+short, emptied, removed or replaced by another is reported, unless it still begins with all of those
+records. All of a board's tests are in that log, so if any is damaged or lost, even an empty one, the
+whole board is damaged. The netlist and the receipts have checksums of their own. Neither a log nor a
+receipt has its board's name, so if both are moved or copied to another name, they're read as that
+board's.
 
 A board has no receipt if that was removed, or if only the first release has recorded it. Its captures
 can then go missing without a report: if its last run crashed and the log is damaged, if
-`captures.end` is damaged along with the log, or if the board's folder is gone. The board can't pass
-until they're sent again. But a board that loses both its receipt and a conflict in that way can
-pass, as can one whose log and receipt are both put back from before the conflict.
+`captures.end` is damaged along with the log, or if the board's folder is gone. The test can't pass
+until they're sent again. But a test that loses both its receipt and a conflict in that way can pass,
+as can one whose log and receipt are both put back from before the conflict.
+
+Whole tests can be lost unnoticed in the same ways: if the board has no receipt and its log loses
+its end as above, or if its log and receipt are both put back from before a retest. The board is
+then judged by the last test that's left, which may have passed. A test whose `retest` stopped
+before it printed its line can be lost unnoticed too, since the receipt may not have it yet. A board
+that loses both its folder and its receipt is simply no longer listed.
 
 ## Speed
 A board of 100,000 nets and 128 vectors took 0.4 s to record and 0.1 s to diagnose, and diagnosing
 2,000 boards of 2,000 nets took 2 s. Each confirmation takes three syncs, which came to about 1 ms,
 and captures that arrive together share them.
 
+Every command on a board reads all of its tests. With 20 tests of 100,000 nets, `diagnose`, `history`
+and `summary` each took 0.4 s, and `retest` 0.7 s. Each test takes about 2 MB of memory there,
+however few nets it captured.
+
 On a partly captured board, each net that misread as a short might is tried against each net that
 wasn't captured. With 50,000 of each, that took 7 s.
 
 The worst case is a dead board that reads all zeros, where any two nets whose codes have no 1 in
-common are a suspect. Each suspect takes about 50 bytes of memory.
+common are a suspect. Each suspect takes about 50 bytes of memory. Only printing that test's report
+costs this, so it doesn't slow `summary`, or `diagnose` of a later test.
 
 | Codes | Nets | Suspects | Time | Memory |
 |-|-|-|-|-|
@@ -147,7 +219,8 @@ common are a suspect. Each suspect takes about 50 bytes of memory.
 | three 1s in each | 16,000 | 105 million | 12 s | 5 GB |
 
 ## Layout
-src/decode has the netlist and the diagnosis, and can't touch a file. src/storage has the store's
-files: `netlist`, and for each board a write-ahead log in `boards/NAME` and a receipt for its captures
-in `receipts/NAME`. src/command has the subcommands and their text. src/first_release has a store that
-the first release saved, for the tests.
+src/decode has the netlist, a board's tests, the diagnosis and the lot's counts, and can't touch a
+file. src/storage has the store's files: `netlist`, and for each board a write-ahead log in
+`boards/NAME` and a receipt for its records in `receipts/NAME`. src/command has the subcommands and
+their text. src/first_release and src/before_retests have stores that earlier releases saved, for the
+tests.
