@@ -1,30 +1,37 @@
 # Notes
 
 ## Open questions about the spec
-None.
+- Should `diagnose --net` trim an ambiguous finding? Its ticket keeps only "the suspects that name"
+  the net, but rule 5 has the report name all the faults that read alike, and a trimmed list could
+  hide the likeliest. The ticket doesn't mention that rule, so it stands: if any suspect in an
+  ambiguous finding names the net, the whole finding is printed.
 
 ## Rules that must always hold
 1. Once the station is told that a capture is saved, it's never lost or changed, even if the power
    fails mid-board.
 2. The diagnosis names every short and every open that predicts what its nets read, and no others. A
-   short with a net that wasn't captured counts only if its other net misread.
+   short with a net that wasn't captured counts only if its other net misread. `--net` leaves out
+   only the findings in which no suspect names its net.
 3. A short reads as the bitwise AND of its two nets' codes, and an open reads as all ones.
 4. A test whose captures all match has no suspects, and a board passes only if every net was
    captured and matched in its latest test, and none later read differently in that test.
 5. When several faults would produce the same capture, the report names them all and says that it's
-   ambiguous.
+   ambiguous. With `--net`, it names all of them or none.
 6. A board's report after a crash is the same as it was before.
 7. Damaged files are reported, and never turned into a diagnosis. If any test is damaged or lost,
    even an empty one, its board is damaged.
 8. A board is only diagnosed against the netlist that it was recorded against.
 9. Once a net has misread, the report names every single short or open that would give just the
-   captures so far.
+   captures so far. With `--net`, that holds if the report has any suspect.
 10. Once `record` has said that a reading differs, that test never passes, even after a power loss.
     Damage to the kept reading is reported.
 11. Once `retest` has said that a test started, the board is never judged by an earlier test or its
     captures, even after a power loss.
 12. A retest never loses or changes an earlier test's captures, conflicts or report.
 13. `diagnose`, `history` and `summary` agree on every board's verdict.
+14. `diagnose --net` never leaves out a board on which that net misread in the latest test, unless
+    the board is reported as an error.
+15. `--net` changes no board's first line, and with a net from the netlist it changes no exit code.
 
 ## Other rules
 - A suspect is matched net by net, and not against the whole board. If A and B short and read as C's
@@ -65,6 +72,8 @@ None.
 - "Most likely" is printed only in an ambiguous finding, and only when exactly one suspect explains
   every misread.
 - Several opens aren't ambiguous, though they all read as ones, since each has its own net.
+- `--net` takes the next argument as the net's name, even if it looks like an option. If it's given
+  twice, the last one counts.
 - Boards are reported in the order given, or else by name, byte by byte.
 - A damaged board is reported on standard error and can't be recorded or retested. None of its tests
   can be shown. The others are still diagnosed, and the exit code is 2.
