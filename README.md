@@ -10,6 +10,8 @@ Build it with `stet release -o out/faultlog`, and put `out` on your PATH.
     faultlog retest STORE BOARD              start its next test
     faultlog show STORE BOARD [--test N]     print the latest test's captures, or test N's
     faultlog diagnose STORE [BOARDS...]      report on the latest test of these boards, or of all
+    faultlog diagnose STORE [BOARDS...] --net NET
+                                             keep only what's about NET
     faultlog history STORE BOARD             report on each of a board's tests
     faultlog summary STORE                   give the yield, and the nets that misread most
 
@@ -106,6 +108,32 @@ on standard error, and isn't counted.
 
 A store from an earlier release opens with one test for each board. There's no going back, since
 those releases call a log damaged once this one has added to it.
+
+## Looking at one net
+`diagnose --net NET` keeps only what each report says about NET: its misread, the suspects that name
+it, its `unexplained` line and its conflicts. Going on from the examples above:
+
+```sh
+printf 'CLK 0100\nRESET 1111\nD0 0010\nD1 0100\n' | faultlog record store SN4
+faultlog diagnose store --net D1
+```
+
+The last command prints:
+
+```text
+SN4: fail, 3 nets misread
+  D1 read 0100, expected 1100
+  suspect: short CLK D1
+```
+
+A board's first line still describes its whole latest test. A board with nothing about NET in that
+test is left out, as SN3 is now, so there may be no output. The exit code is the same as without
+`--net`, and a damaged board is still reported on standard error.
+
+A suspect counts even if NET read its code or wasn't captured. If it's one of an ambiguous finding's,
+the whole finding is printed, since a suspect that doesn't name NET may be the real fault.
+
+NET is a whole name from the netlist, such as `D1` or `-12V`, and case matters. Any other is an error.
 
 ## What's proved
 For any netlist and any captures in one test:

@@ -10,7 +10,8 @@ type Command =
   | record(store: cli.File, board: BoardName, captures: cli.File?)  // save lines of NET CAPTURE
   | retest(store: cli.File, board: BoardName)  // start a board's next test
   | show(store: cli.File, board: BoardName, Show)  // print a board's saved captures
-  | diagnose(store: cli.File, boards: List<BoardName>)  // report on these boards, or on all
+  // report on these boards, or on all
+  | diagnose(store: cli.File, boards: List<BoardName>, Diagnose)
   | history(store: cli.File, board: BoardName)  // report on each of a board's tests
   | summary(store: cli.File)  // count the boards that pass, and the nets that misread
 
@@ -18,8 +19,13 @@ data Show {
   test_number: Int?,  // show test N, and not the latest
 }
 
+data Diagnose {
+  net: cli.AnyText?,  // print only what's about this net
+}
+
 Command is cli.Cli
 Show is cli.Cli { test_number as "--test N" }
+Diagnose is cli.Cli { net as "--net NET" }
 
 fn run(command: Command) -> Outcome {
   match command {
@@ -28,7 +34,8 @@ fn run(command: Command) -> Outcome {
       commands.record(store.path(), board, io.reader_or_stdin(captures?.path()))
     :retest(store, board) => commands.retest(store.path(), board)
     :show(store, board, show) => commands.show(store.path(), board, show.test_number)
-    :diagnose(store, boards) => return commands.diagnose(store.path(), boards)
+    :diagnose(store, boards, diagnose) =>
+      return commands.diagnose(store.path(), boards, diagnose.net?.text())
     :history(store, board) => return commands.history(store.path(), board)
     :summary(store) => return commands.summary(store.path())
   }

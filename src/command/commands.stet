@@ -91,12 +91,18 @@ pub fn show(folder: Path, name: BoardName, test_number: Int?) {
   io.write_stdout(entries.map(entry => lines.format(entry)).join(""))
 }
 
-// Reports on the latest test of each named board, or of every board if none is named.
-pub fn diagnose(folder: Path, named: [BoardName]) -> Outcome {
+// Reports on the latest test of each named board, or of every board if none is named. If a net is
+// named, only what's about it is printed, but every board still counts toward the outcome.
+pub fn diagnose(folder: Path, named: [BoardName], net_name: Str?) -> Outcome {
   store = stores.open(folder)
+  only_net = net_name.map(net => find_net(store.netlist, net))
   judge_boards(store, named, (name, tests) => {
-    io.with_stdout(add => reports.write_latest(name, store.netlist, tests, add))
+    io.with_stdout(add => reports.write_latest(name, store.netlist, tests, only_net, add))
   })
+}
+
+fn find_net(netlist: Netlist, name: Str) -> Size {
+  netlist.find(name) else fail Failure { message: messages.of_unknown_net(name) }
 }
 
 pub fn history(folder: Path, board: BoardName) -> Outcome {

@@ -48,12 +48,14 @@ internal fn of_net(net: Str, refusal: NetRefusal) -> Text {
 
 fn of_capture(net: Str, refusal: CaptureRefusal) -> Text {
   match refusal {
-    :unknown_net => "{net} isn't in the netlist"
+    :unknown_net => of_unknown_net(net)
     :wrong_length(expected) => of_wrong_length(net, expected)
     :conflict(saved) =>
       "{net} was already captured as {saved.digits()}. Use `faultlog retest` to start a new test"
   }
 }
+
+internal fn of_unknown_net(net: Str) -> Text { "{net} isn't in the netlist" }
 
 fn of_wrong_length(net: Str, expected: Int) -> Text {
   "{net} needs {expected.with_noun("bit", "bits")}, one for each vector"

@@ -10,15 +10,21 @@ import decode/patterns { Pattern }
 import decode/repairs
 
 // A board's only test isn't numbered.
-internal fn write_latest<E>(name: Str, netlist: Netlist, history: History, add: fn([u8]) fails E) {
+internal fn write_latest<E>(
+  name: Str,
+  netlist: Netlist,
+  history: History,
+  only_net: Size?,
+  add: fn([u8]) fails E,
+) {
   number: Size? = if history.earlier.is_empty() { none } else { history.latest_number() }
-  write(name, number, netlist, history.latest, add)
+  write(name, number, netlist, history.latest, only_net, add)
 }
 
 internal fn write_history<E>(name: Str, netlist: Netlist, history: History, add: fn([u8]) fails E) {
   for number in 1..=history.latest_number() {
     board = history.get(number) else panic("tests are numbered from 1 to the latest")
-    write(name, number, netlist, board, add)
+    write(name, number, netlist, board, none, add)
     for change in repairs.changes(netlist, history.earlier[..number - 1], board) {
       label = match change.kind {
         :cleared => "cleared"
@@ -30,11 +36,24 @@ internal fn write_history<E>(name: Str, netlist: Netlist, history: History, add:
   }
 }
 
-// Passes `add` a line at a time, since a dead board can have millions of suspects.
-fn write<E>(name: Str, test_number: Size?, netlist: Netlist, board: Board, add: fn([u8]) fails E) {
-  diagnosis = diagnoses.diagnose(netlist, board)
+// Passes `add` a line at a time, since a dead board can have millions of suspects. Writes
+// nothing if `only_net` is given and the test has nothing about it.
+fn write<E>(
+  name: Str,
+  test_number: Size?,
+  netlist: Netlist,
+  board: Board,
+  only_net: Size?,
+  add: fn([u8]) fails E,
+) {
+  var diagnosis = diagnoses.diagnose(netlist, board)
   ending = test_number.map(number => " (test {number})") else ""
-  add("{name}: {summary(netlist, board, diagnosis)}{ending}\n")
+
+  // This describes the whole test, so it's worded before anything is left out.
+  first_line = "{name}: {summary(netlist, board, diagnosis)}{ending}\n"
+  if only_net is some(net) { diagnosis = diagnosis.about(net, netlist) else return }
+
+  add(first_line)
   for at in diagnosis.misread {
     net = netlist.nets[at]
     capture = board.captures[at] else panic("a net that misread was captured")
@@ -61,7 +80,7 @@ fn write<E>(name: Str, test_number: Size?, netlist: Netlist, board: Board, add: 
   }
 
   for at in diagnosis.unexplained { add("  unexplained: {netlist.nets[at].name}\n") }
-  for reading in board.conflicts {
+  for reading in diagnosis.conflicts {
     add("  conflict: {reading.net} later read {reading.pattern.digits()}\n")
   }
 }

@@ -4,7 +4,7 @@ pub module
 import u128 { U128 }
 import ./boards { Board }
 import ./faults { Fault, has_no_repeats }
-import ./netlists { Netlist }
+import ./netlists { NetPattern, Netlist }
 import ./patterns
 
 // A board is incomplete if nothing has misread or conflicted so far, but some nets haven't been
@@ -20,6 +20,7 @@ pub data Diagnosis {
   findings: List<Finding>,
   most_likely: Fault?,      // the suspect that explains every misread, if just one does
   unexplained: List<Size>,  // the misread nets that no suspect touches
+  conflicts: List<NetPattern>,
 }
 
 pub fn Finding.is_ambiguous(self) -> Bool { @suspects.size > 1 }
@@ -110,6 +111,7 @@ internal spec fn has_failed(netlist: Netlist, board: Board) -> Bool {
 pub fn diagnose(netlist: Netlist, board: Board) -> Diagnosis {
   require board.captures.size == netlist.nets.size
   claim result.verdict == verdict_of(netlist, board)
+  claim result.conflicts == board.conflicts
 
   spec all_match = every at, net in netlist.nets { board.captures[at] == net.code }
 
@@ -179,7 +181,14 @@ pub fn diagnose(netlist: Netlist, board: Board) -> Diagnosis {
   verdict = verdict_of(netlist, board)
   misread = misread_nets(netlist, board)
   if misread.is_empty() {
-    return Diagnosis { verdict, misread, findings: [], most_likely: none, unexplained: [] }
+    return Diagnosis {
+      verdict,
+      misread,
+      findings: [],
+      most_likely: none,
+      unexplained: [],
+      conflicts: board.conflicts,
+    }
   }
 
   suspects = faults.suspects(netlist, board)
@@ -193,7 +202,27 @@ pub fn diagnose(netlist: Netlist, board: Board) -> Diagnosis {
     findings: findings_of(suspects, netlist),
     most_likely: only_explanation(misread, suspects),
     unexplained: untouched(misread, suspects),
+    conflicts: board.conflicts,
   }
+}
+
+// Returns the part that's about one net, or none if nothing is. A finding is kept whole or not at
+// all, since part of an ambiguous one would hide faults that read alike.
+pub fn Diagnosis.about(take self, net: Size, netlist: Netlist) -> Diagnosis? {
+  require net < netlist.nets.size
+
+  var part = self
+  part.misread.retain(at => at == net)
+  part.findings.retain(finding => finding.suspects.any(fault => fault.touches(net)))
+  part.unexplained.retain(at => at == net)
+  part.conflicts.retain(reading => reading.net == netlist.nets[net].name)
+
+  // An unexplained net has also misread.
+  if part.misread.is_empty() and part.findings.is_empty() and part.conflicts.is_empty() {
+    return none
+  }
+
+  part
 }
 
 internal spec fn is_misread(at: Int, netlist: Netlist, board: Board) -> Bool {
