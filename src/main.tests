@@ -314,6 +314,22 @@ fn model_report(name: Str, nets: [ModelNet], conflicts: [Text] = []) -> CommandR
   }
 }
 
+// Cuts one board's report down to what `--net` should print, going by the words in its lines.
+fn model_about(net: Str, report: CommandResult) -> CommandResult {
+  // The suspects of an ambiguous finding stay with its heading.
+  var parts = List<Text>()
+  for line in report.stdout.lines() {
+    if line.starts_with("    ") {
+      parts[parts.size - 1].add("{line}\n")
+    } else {
+      parts.push("{line}\n")
+    }
+  }
+
+  kept = parts[1..].filter(part => part.words().has(net))
+  CommandResult { ..report, stdout: if kept.is_empty() { "" } else { parts[0] + kept.join("") } }
+}
+
 // With so few codes and nets, faults often alias each other.
 type Code = Int where 0 <= it <= 6
 type Slot = Int where 0 <= it <= 6
@@ -358,6 +374,10 @@ test "the report matches a plain model" (
     } else {
       expect run_command("show s B1").stdout == captures.join("")
       expect result == model_report("B1", nets)
+      for net in nets {
+        expect run_command("diagnose s B1 --net {net.name}")
+          == model_about(net.name, model_report("B1", nets))
+      }
     }
   })
 }
@@ -1808,8 +1828,14 @@ fn check_model_reports(all_boards: [ModelBoard]) {
   lot = model_lot(boards)
   expect run_command("summary s") == lot
 
-  latest = boards.map(board => board.report(board.tests.size - 1, board.tests.size > 1).stdout)
-  expect run_command("diagnose s") == CommandResult { ..lot, stdout: latest.join("") }
+  latest = boards.map(board => board.report(board.tests.size - 1, board.tests.size > 1))
+  expect run_command("diagnose s")
+    == CommandResult { ..lot, stdout: latest.map(report => report.stdout).join("") }
+  for net in blank_model_test().nets {
+    stdout = latest.map(report => model_about(net.name, report).stdout).join("")
+    expect run_command("diagnose s --net {net.name}") == CommandResult { ..lot, stdout }
+  }
+
   for board in boards {
     expect run_command("history s {board.name}") == board.history()
     for at, tested in board.tests {

@@ -49,6 +49,17 @@ assert details("wide", "halves", halves, 1) == [
     f"suspect: short N{net} N{net + 1} (N{net} not captured)" for net in range(0, 2000, 2)
 ]
 
+assert run("diagnose", "wide", "--net", "N1000", exit_code=1) == (
+    "halves: fail, 1,000 nets misread, only 1000 of 100000 nets captured\n"
+    "  suspect: short N1000 N1001 (N1000 not captured)\n"
+    "open: fail, 100,000 nets misread\n"
+    f"  N1000 read {'1' * 128}, expected {codes[1000]:0128b}\n"
+    "  suspect: open N1000\n"
+    "pairs: fail, 100,000 nets misread\n"
+    f"  N1000 read {codes[1000] & codes[1001]:0128b}, expected {codes[1000]:0128b}\n"
+    "  suspect: short N1000 N1001\n"
+)
+
 assert run("retest", "wide", "open") == "open: test 2 started\n"
 run("record", "wide", "open", text=lines(codes, 128))
 assert run("show", "wide", "open", "--test", "1") == all_open
@@ -64,6 +75,10 @@ assert details("counting", "dead", lines([0] * len(numbers), 12), 1) == [
     f"ambiguous: {len(shorts)} suspects would each read {'0' * 12}",
     *shorts,
 ]
+
+# N0 read its code, but it's in the one ambiguous finding, which is kept whole.
+report = run("diagnose", "counting", "--net", "N0", exit_code=1).splitlines()
+assert [line.strip() for line in report[2:]] == shorts
 
 # Finding this board's suspects takes 20 s, and none of these commands needs them.
 numbers = range(1, NET_COUNT + 1)

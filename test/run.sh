@@ -30,6 +30,10 @@ printf 'A 0110\nB 1111\nC 0010\nD 1100\n' > captures
 expect_exit 0 "$PROGRAM" record store bad < captures
 expect_exit 1 "$PROGRAM" diagnose store
 expect_text out 'suspect: open B'
+expect_exit 1 "$PROGRAM" diagnose --net B store
+expect_text out 'suspect: open B'
+expect_exit 2 "$PROGRAM" diagnose --net -VCC store
+expect_text err "-VCC isn't in the netlist"
 
 expect_exit 0 "$PROGRAM" record store retested nets
 expect_exit 2 "$PROGRAM" record store retested captures
