@@ -156,6 +156,11 @@ For any netlist and any captures in one test:
   different capture. It goes to that net alone, and never replaces another.
 - A reading is kept as a conflict exactly when it has the right number of bits, and names a net that
   has a different capture. Conflicts are kept in order, each once, and none is dropped.
+- Cutting a diagnosis down to one net keeps just that net's misread, whether it's unexplained, its
+  conflicts, and each whole finding that has a suspect on it, in their order. The test is left out
+  exactly when there are none of those, so never when the net misread.
+- If that leaves any suspect, it leaves every single short or open that would give just the captures
+  so far, even one on other nets.
 
 Across a board's tests:
 - A retest keeps every test so far as it was, and adds an empty one, exactly when the latest has a
@@ -188,6 +193,8 @@ log, is only tested.
 - Reading the text, ordering the suspects, printing the report and choosing the exit code. For
   generated boards, the whole report is compared with a plain model's. So are `diagnose`, `history`,
   `summary` and `show`, over generated runs of captures, retests and power losses.
+- `--net` picks the net that it names, and changes no first line or exit code. Both of those
+  comparisons run it for every net.
 - Confirmed captures survive, and reports don't change, when a simulation kills the program, cuts the
   power or fails the disk at each file operation, for boards of up to 320 nets and 128 vectors. The
   power is also cut between batches, for boards of 1 to 128 vectors and of up to 4,000 nets.

@@ -211,6 +211,21 @@ pub fn diagnose(netlist: Netlist, board: Board) -> Diagnosis {
 pub fn Diagnosis.about(take self, net: Size, netlist: Netlist) -> Diagnosis? {
   require net < netlist.nets.size
 
+  spec name = netlist.nets[net].name
+  claim (result is not none)
+    == (@misread.has(net)
+      or (any finding in @findings { is_about(net, finding) })
+      or any reading in @conflicts { reading.net == name })
+
+  claim if result is some(kept) {
+    kept.misread == @misread.filter(at => at == net)
+      and kept.findings == @findings.filter(finding => is_about(net, finding))
+      and kept.unexplained == @unexplained.filter(at => at == net)
+      and kept.conflicts == @conflicts.filter(reading => reading.net == name)
+      and kept.verdict == @verdict
+      and kept.most_likely == @most_likely
+  }
+
   var part = self
   part.misread.retain(at => at == net)
   part.findings.retain(finding => finding.suspects.any(fault => fault.touches(net)))
@@ -223,6 +238,62 @@ pub fn Diagnosis.about(take self, net: Size, netlist: Netlist) -> Diagnosis? {
   }
 
   part
+}
+
+spec fn is_about(net: Int, finding: Finding) -> Bool {
+  any fault in finding.suspects { is_on(net, fault) }
+}
+
+// What someone who looks at just one net can rely on, in terms of the board itself.
+pub proof fn one_net_is_safe_to_view(net: Size, netlist: Netlist, board: Board) {
+  require board.captures.size == netlist.nets.size, net < netlist.nets.size
+
+  spec shown = diagnose(netlist, board).about(net, netlist)
+
+  // The net's misread is never left out, and nor is a suspect that's on it.
+  claim if is_misread(net, netlist, board) { shown is some(part) and part.misread.has(net) }
+  claim every fault: Fault {
+    if faults.is_suspect(fault, netlist, board) and is_on(net, fault) {
+      shown is some(part) and is_listed(fault, part.findings)
+    }
+  }
+
+  // If any suspect is shown, then so is a board's one real fault, even if it's on other nets.
+  claim every fault: Fault {
+    if shown is some(part)
+        and not part.findings.is_empty()
+        and would_give_captures(fault, netlist, board) {
+      is_listed(fault, part.findings)
+    }
+  } by {
+    real_fault_is_in_each_finding(fault, netlist, board)
+  }
+}
+
+// A board with just one fault has just one finding, since each net that misread reads alike.
+proof fn real_fault_is_in_each_finding(fault: Fault, netlist: Netlist, board: Board) {
+  require board.captures.size == netlist.nets.size
+
+  spec diagnosis = diagnose(netlist, board)
+  claim every finding in diagnosis.findings {
+    if would_give_captures(fault, netlist, board) { finding.suspects.has(fault) }
+  } by {
+    suspect_reads_as_real_fault(finding.suspects[0], fault, netlist, board)
+  }
+}
+
+proof fn suspect_reads_as_real_fault(suspect: Fault, fault: Fault, netlist: Netlist, board: Board) {
+  require board.captures.size == netlist.nets.size
+
+  spec nets = netlist.nets
+  claim if faults.is_suspect(suspect, netlist, board)
+      and would_give_captures(fault, netlist, board) {
+    faults.is_suspect(fault, netlist, board)
+      and (suspect == fault
+        or suspect is :short(a, b)
+          and fault is :short(c, d)
+          and nets[a].code.bit_and(nets[b].code) == nets[c].code.bit_and(nets[d].code))
+  }
 }
 
 internal spec fn is_misread(at: Int, netlist: Netlist, board: Board) -> Bool {
