@@ -245,7 +245,8 @@ wasn't captured. With 50,000 of each, that took 7 s.
 
 The worst case is a dead board that reads all zeros, where any two nets whose codes have no 1 in
 common are a suspect. Each suspect takes about 50 bytes of memory. Only printing that test's report
-costs this, so it doesn't slow `summary`, or `diagnose` of a later test.
+costs this, so it doesn't slow `summary`, or `diagnose` of a later test. With `--net`, `diagnose`
+still finds every suspect, so it takes as much memory, even for a board that it then leaves out.
 
 | Codes | Nets | Suspects | Time | Memory |
 |-|-|-|-|-|
