@@ -136,58 +136,64 @@ the whole finding is printed, since a suspect that doesn't name NET may be the r
 NET is a whole name from the netlist, such as `D1` or `-12V`, and case matters. Any other is an error.
 
 ## What's proved
-For any netlist and any captures in one test:
-- The diagnosis holds every short and every open that's a suspect by the rules above, each once, and
-  no others.
-- Once a net has misread, it holds every single short or open that would give just the captures so
-  far, however few nets were captured.
-- Shorts that would read alike share one finding, whose pattern is the AND of each one's two codes.
-  Each open has a finding of its own.
-- A board passes exactly when every net was captured and read its code and there's no conflict, and
-  it then has no suspects. It fails exactly when there's a conflict or a net misread, as one has if
-  there's a suspect. Otherwise it's incomplete.
+The proofs cover what's worked out from a netlist and its captures. Reading the input, picking the
+boards and tests to report on, and printing the answer are only tested.
+
+For one test of a board:
+- The diagnosis has every short and every open that's a suspect by the rules above, each once, and no
+  others.
+- Once a net has misread, it has every single short or open that would give just the captures so far,
+  however few nets were captured.
+- Shorts that would read alike are grouped as one finding, whose pattern is the AND of each one's two
+  codes. Each open is a finding of its own.
+- A board passes exactly when every net was captured and read its code, and there's no conflict. It
+  then has no suspects. It fails exactly when a net misread or there's a conflict, so it always fails
+  if it has a suspect. Otherwise it's incomplete.
 - The misread nets are those that read something other than their codes, and the unexplained ones
   are those of them that are in no suspect. Each is listed once, in the netlist's order.
 - A suspect is the most likely exactly when it would give just the captures so far, and no other
   short or open would.
+- `--net` keeps just that net's misread, whether it's unexplained, its conflicts, and each whole
+  finding that names it, in their order. A board is left out exactly when there are none of those, so
+  never when the net misread.
+- If `--net` keeps any suspect, it keeps every single short or open that would give just the captures
+  so far, even one on other nets.
+
+For a net or a capture that's sent, up to the first line that's refused:
 - A net is refused exactly when it has the wrong number of bits, a code of all ones, or another
   net's name or code.
 - A capture is accepted exactly when it has the right number of bits, and names a net that has no
-  different capture. It goes to that net alone, and never replaces another.
-- A reading is kept as a conflict exactly when it has the right number of bits, and names a net that
-  has a different capture. Conflicts are kept in order, each once, and none is dropped.
-- Cutting a diagnosis down to one net keeps just that net's misread, whether it's unexplained, its
-  conflicts, and each whole finding that has a suspect on it, in their order. The test is left out
-  exactly when there are none of those, so never when the net misread.
-- If that leaves any suspect, it leaves every single short or open that would give just the captures
-  so far, even one on other nets.
+  different capture in this test. It goes to that net alone, and never replaces another.
+- A reading is a conflict exactly when it has the right number of bits, and names a net that has a
+  different capture in this test. Every conflict is kept, once, in the order that they came.
 
 Across a board's tests:
-- A retest keeps every test so far as it was, and adds an empty one, exactly when the latest has a
-  capture. Otherwise it changes no test.
-- Given a test and those before it, a net is cleared or newly misread exactly by the rule above, and
-  is listed once, in the netlist's order.
-- Each board that a summary is given is counted once. It passes or fails by the same rule as in its
-  latest test's diagnosis, and passes after failing exactly when it passes and an earlier test failed.
-- It adds one to the count of each net that misread in any of its tests, and to no other. The nets
-  that are listed are those with a count, highest first and then in the netlist's order.
+- A retest keeps every test so far as it was. It adds an empty one exactly when the latest has a
+  capture.
+- A net is cleared or newly misread exactly by the rule above, and is listed once, in the netlist's
+  order.
+- A summary gives each board one result, by the same rule as its latest test's diagnosis. That's
+  "pass after failing" exactly when it passes and an earlier test failed. Adding up the results for
+  the first line is only tested.
+- A net's count is the number of boards on which it misread in any test. The nets with a count are
+  listed, highest first and then in the netlist's order.
 - `summary` never looks for suspects.
 
-These proofs stop at values, before they're printed. Which boards and tests each command picks is
-only tested. For what's saved:
-- Whatever captures are sent, in whatever batches and with whatever retests between them, the records
-  that are made of them replay to the tests that were recorded, with their conflicts. A record with
-  another netlist's fingerprint adds nothing to a board. Any other is either replayed whole or
-  refused, and one that's replayed changes no earlier test.
-- A batch's captures are confirmed only after its record was given to the log, the log said that it
-  was synced, and the board's receipt was saved. Just those before the first refusal are confirmed.
-  A conflict is refused, and a retest's number is given, only after those same steps.
+For what's saved, these steps are proved. That confirmed captures survive a crash, from end to end,
+is only tested.
+- The records that are made for a board's log turn back into the same tests, captures and conflicts,
+  however the captures were batched and whatever retests came between them.
+- A record that was made for another netlist adds nothing to a board. Any other is either taken whole
+  or refused, and one that's taken changes no earlier test.
+- Nothing is confirmed until the log has been given its record and has said that it's on disk. That
+  goes for a capture, a conflict's refusal and a retest's number. Just the captures before the first
+  refusal are confirmed.
 - The bytes that are saved for a netlist read back as the same nets and codes.
 
-These stop at the files. That a log gives back the records that it was given rests on `server/wal`,
-which has proofs of its own, and on a disk that keeps what it syncs. That `saved NET` and
-`test N started` are printed for nothing but those confirmations, and that a receipt describes its
-log, is only tested.
+The log itself is `server/wal`, which has proofs of its own, and needs a disk that keeps what it
+syncs. The code around it is only tested: that every record is read back and a refused one is
+reported, that the board's receipt is saved before each confirmation and matches its log, and that
+`saved NET` and `test N started` are printed only for what's confirmed.
 
 ## What's only tested
 - Reading the text, ordering the suspects, printing the report and choosing the exit code. For
