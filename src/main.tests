@@ -1975,3 +1975,32 @@ test "only diagnose takes --net, and it needs a name" with scenarios {
     expect result.stderr.contains("--net needs a value")
   })
 }
+
+const two_codes = "CLK 0110\nD1 1100\n"
+
+fn with_two_nets(scene: fn()) {
+  with_tool(() => {
+    expect run_command("load s", input: two_codes).exit_code == 0
+    scene()
+  })
+}
+
+fn refused_comment(line: Int) -> CommandResult {
+  refusal(
+    "line {line}: a comment can't go on after a carriage return, so end lines with LF or CRLF"
+  )
+}
+
+test "record refuses captures that a carriage return would hide in a comment" with scenarios {
+  with_two_nets(() => {
+    record_board("B1", two_codes)
+    expect run_command("record s B1", input: "# again\rCLK 0110\rD1 1111\r") == refused_comment(1)
+  })
+}
+
+test "load refuses a net that a carriage return would hide in a comment" with scenarios {
+  with_tool(() => {
+    expect run_command("load s", input: "CLK 0110\n# data\rD1 1100\n") == refused_comment(2)
+    expect scenarios.read_file_bytes("s/netlist") is none
+  })
+}
