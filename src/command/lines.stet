@@ -13,6 +13,9 @@ internal table LineError | message: Str {
 // Returns none for a blank line or a comment. A comment's # has to stand alone, since some nets
 // have names such as #RESET.
 internal fn parse(line: [u8]) -> NetPattern? {
+  // No text after a carriage return is skipped as part of a comment.
+  claim if succeeds and result is none { not has_text_after_return(line) }
+
   words = line.words().list()
   if words.is_empty() or words[0] == "#".bytes { return none }
 
@@ -20,6 +23,13 @@ internal fn parse(line: [u8]) -> NetPattern? {
   net = name.utf8() else fail LineError.bad_name
   if not is_printable(net) { fail LineError.bad_name }
   NetPattern { net, pattern: patterns.parse(digits) else fail LineError.bad_bits }
+}
+
+// Somewhere after a #, there's a carriage return, and somewhere after that there's text.
+spec fn has_text_after_return(line: [u8]) -> Bool {
+  any text in 0..line.size {
+    not line[text].is_space() and any end in 0..text { line[end] == '\r' and line[..end].has('#') }
+  }
 }
 
 internal fn is_printable(name: Str) -> Bool {
@@ -60,4 +70,21 @@ test "a line is a name and a pattern, with any spacing" {
   expect parse(each("CLK", "CLK 01 10", "#comment")) fails :not_two_words
   expect parse("CLK 012") fails :bad_bits
   expect parse([each(0x1b, 0xff), ' ', '0']) fails :bad_name
+}
+
+// An editor would show each part between carriage returns as a line of its own.
+test "a line is skipped just when it would show as nothing, or as one comment" {
+  pieces = ["#", " ", "\t", "\r", "A", "0"]
+  for number in 0..pieces.size.pow(6) {
+    line = number.to_radix(pieces.size, 6).bytes.map(digit => pieces[digit - '0']).join("")
+    shown = line.split('\r').filter(part => not part.is_blank())
+    is_comment = shown.first()?.words().first() == "#"
+
+    if shown.is_empty() or is_comment and shown.size == 1 {
+      expect parse(line) is none
+    } else {
+      is_skipped = (parse(line) is none) catch _ { false }
+      expect not is_skipped
+    }
+  }
 }
