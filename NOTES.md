@@ -32,6 +32,7 @@
 14. `diagnose --net` never leaves out a board on which that net misread in the latest test, unless
     the board is reported as an error.
 15. `--net` changes no board's first line, and with a net from the netlist it changes no exit code.
+16. Text after a carriage return is never dropped as part of a comment.
 
 ## Other rules
 - A suspect is matched net by net, and not against the whole board. If A and B short and read as C's
@@ -48,6 +49,8 @@
   can check against those boards.
 - A net's name is one printable word, and case matters. A comment's `#` has to stand alone, so
   `#RESET` is a name.
+- White space is a space, a tab, a form feed or a carriage return. So a comment may have carriage
+  returns before its `#` or after its last word, but not in between, even if a `#` comes next.
 - A board's name is its folder's, so it's printable, has no slash and isn't `.` or `..`.
 - `record` refuses to start a board whose name begins with a dot, and makes nothing for it. A board
   that already has such a name works like any other.

@@ -16,7 +16,9 @@ Build it with `stet release -o out/faultlog`, and put `out` on your PATH.
     faultlog summary STORE                   give the yield, and the nets that misread most
 
 Netlists and captures come from a file or from standard input. Each line has a net's name and a 0 or
-a 1 for each vector, of which there may be up to 128. Blank lines and `# comments` are skipped.
+a 1 for each vector, of which there may be up to 128. Blank lines and `# comments` are skipped. Lines
+end with LF or CRLF. A comment is refused if there's a carriage return after its `#` with any text
+further on, since that may be a line that was meant to be read.
 
 ```sh
 printf 'CLK 0110\nRESET 0011\nD0 0010\nD1 1100\n' | faultlog load store
@@ -136,8 +138,8 @@ the whole finding is printed, since a suspect that doesn't name NET may be the r
 NET is a whole name from the netlist, such as `D1` or `-12V`, and case matters. Any other is an error.
 
 ## What's proved
-The proofs cover what's worked out from a netlist and its captures. Reading the input, picking the
-boards and tests to report on, and printing the answer are only tested.
+The proofs cover what's worked out from a netlist and its captures. Reading the input, apart from one
+rule below, is only tested. So are picking the boards and tests to report on, and printing the answer.
 
 For one test of a board:
 - The diagnosis has every short and every open that's a suspect by the rules above, each once, and no
@@ -178,6 +180,9 @@ Across a board's tests:
 - A net's count is the number of boards on which it misread in any test. The nets with a count are
   listed, highest first and then in the netlist's order.
 - `summary` never looks for suspects.
+
+Of reading the input, just one rule is proved: a line is never skipped as a comment if, after its `#`,
+it has a carriage return and then text.
 
 For what's saved, these steps are proved. That confirmed captures survive a crash, from end to end,
 is only tested.

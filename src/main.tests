@@ -111,6 +111,7 @@ test "recording stops at a bad line, and keeps what came before it" with scenari
     ("Z 0000", "Z isn't in the netlist"),
     ("C 001", "C needs 4 bits, one for each vector"),
     ("C 00x0", "line 2: the bits have to be 1 to 128 zeros and ones"),
+    ("# again\rC 1111\r", "line 2: {hidden_line}"),
     ("A 1111", "A was already captured as 0110. Use `faultlog retest` to start a new test"),
     ("B 1111", "B was already captured as 0011. Use `faultlog retest` to start a new test"),
   )
@@ -1985,22 +1986,20 @@ fn with_two_nets(scene: fn()) {
   })
 }
 
-fn refused_comment(line: Int) -> CommandResult {
-  refusal(
-    "line {line}: a comment can't go on after a carriage return, so end lines with LF or CRLF"
-  )
-}
+const hidden_line = "a comment can't go on after a carriage return, so end lines with LF or CRLF"
 
 test "record refuses captures that a carriage return would hide in a comment" with scenarios {
   with_two_nets(() => {
     record_board("B1", two_codes)
-    expect run_command("record s B1", input: "# again\rCLK 0110\rD1 1111\r") == refused_comment(1)
+    expect run_command("record s B1", input: "# again\rCLK 0110\rD1 1111\r")
+      == refusal("line 1: {hidden_line}")
   })
 }
 
 test "load refuses a net that a carriage return would hide in a comment" with scenarios {
   with_tool(() => {
-    expect run_command("load s", input: "CLK 0110\n# data\rD1 1100\n") == refused_comment(2)
+    expect run_command("load s", input: "CLK 0110\n# data\rD1 1100\n")
+      == refusal("line 2: {hidden_line}")
     expect scenarios.read_file_bytes("s/netlist") is none
   })
 }

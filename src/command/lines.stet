@@ -8,6 +8,7 @@ internal table LineError | message: Str {
   not_two_words          | "expected a net's name and its bits"
   bad_name               | "a net's name has to be printable UTF-8"
   bad_bits               | "the bits have to be 1 to 128 zeros and ones"
+  hidden_line            | "a comment can't go on after a carriage return, so end lines with LF or CRLF"
 }
 
 // Returns none for a blank line or a comment. A comment's # has to stand alone, since some nets
@@ -17,7 +18,12 @@ internal fn parse(line: [u8]) -> NetPattern? {
   claim if succeeds and result is none { not has_text_after_return(line) }
 
   words = line.words().list()
-  if words.is_empty() or words[0] == "#".bytes { return none }
+  if words.is_empty() { return none }
+  if words[0] == "#".bytes {
+    // Only a line feed ends a line, so the text after a carriage return would be lost with it.
+    if line.trim().has('\r') { fail LineError.hidden_line }
+    return none
+  }
 
   [name, digits] = words else fail LineError.not_two_words
   net = name.utf8() else fail LineError.bad_name
@@ -64,10 +70,11 @@ internal fn Batches.next(edit self) -> List<NetPattern>? {
 }
 
 test "a line is a name and a pattern, with any spacing" {
-  expect parse(each("CLK 0110", " CLK\t0110 "))?.pattern.digits() == "0110"
+  expect parse(each("CLK 0110", " CLK\t0110 ", "\rCLK\r0110\r"))?.pattern.digits() == "0110"
   expect parse("#RESET 01")?.net == "#RESET"
   expect parse(each("", "  ", "#", "# CLK 0110")) is none
   expect parse(each("CLK", "CLK 01 10", "#comment")) fails :not_two_words
+  expect parse(each("#\rCLK 0110", "# a\r \t\rCLK 0110", "\r# a\r# b")) fails :hidden_line
   expect parse("CLK 012") fails :bad_bits
   expect parse([each(0x1b, 0xff), ' ', '0']) fails :bad_name
 }
