@@ -2003,3 +2003,15 @@ test "load refuses a net that a carriage return would hide in a comment" with sc
     expect scenarios.read_file_bytes("s/netlist") is none
   })
 }
+
+test "record with no captures makes a removed receipt again" with scenarios {
+  with_two_nets(() => {
+    record_board("GOOD", two_codes)
+    record_board("BAD", "CLK 0110\nD1 1111\n")
+    scenarios.remove_file("s/receipts/BAD")
+    expect run_command("record s BAD", input: each("", "# Nothing more\n")) == CommandResult {}
+
+    copy_log("GOOD", "BAD")
+    expect run_command("diagnose s BAD") == refusal("BAD: the board's captures are damaged")
+  })
+}
