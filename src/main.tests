@@ -2015,3 +2015,90 @@ test "record with no captures makes a removed receipt again" with scenarios {
     expect run_command("diagnose s BAD") == refusal("BAD: the board's captures are damaged")
   })
 }
+
+type Past = finished | killed | conflicted | retested
+type Weakening = removed | folder_removed | out_of_date | removed_during_run
+
+test "whatever became of its receipt, a board has a full one once record succeeds" with scenarios {
+  with_store(() => {
+    record_board("B1", "A 0110\n")
+    copy_log("B1", "backup")
+    copy_file("s/receipts/B1", "old_receipt")
+    match each(Past.all) {
+      :finished => record_board("B1", open_d)
+      :killed => stream_board("B1", open_d).signal(:kill)
+      :conflicted => _ = run_command("record s B1", input: "A 1111\n")
+      :retested => retest_board("B1")
+    }
+
+    before = run_command("history s B1")
+    full_receipt = scenarios.read_file_bytes("s/receipts/B1")
+    weakening = each(Weakening.all)
+    match weakening {
+      :removed => scenarios.remove_file("s/receipts/B1")
+      :folder_removed => scenarios.main_host().run_function(() => io.remove_tree("s/receipts"))
+      :out_of_date => copy_file("old_receipt", "s/receipts/B1")
+      :removed_during_run => {}
+    }
+
+    // A capture that the latest test already has adds nothing to the log.
+    station = start_command("record s B1")
+    station.type_text(each("", "\n# Nothing more\r\n", run_command("show s B1").stdout))
+    expect station.wait_for_exit(1s) is none
+    if weakening is :removed_during_run { scenarios.remove_file("s/receipts/B1") }
+    station.close_input()
+    expect station.wait_for_exit(1m) == 0
+
+    scenarios.power_loss()
+    expect scenarios.read_file_bytes("s/receipts/B1") == full_receipt
+    expect run_command("history s B1") == before
+    copy_log("backup", "B1")
+    expect run_command("diagnose s B1") == refusal("B1: the board's captures are damaged")
+  })
+}
+
+test "whatever fails, record with no captures only succeeds once the receipt is safe"
+    with scenarios {
+  with_store(() => {
+    record_board("B1", "A 0110\n")
+    copy_log("B1", "backup")
+    record_board("B1", open_d)
+    before = run_command("diagnose s")
+    scenarios.main_host().run_function(() => io.remove_tree("s/receipts"))
+
+    has_succeeded = simulate(() => run_command("record s B1").exit_code == 0)
+    if not has_succeeded { record_board("B1", "") }
+
+    scenarios.power_loss()
+    expect run_command("diagnose s") == before
+    copy_log("backup", "B1")
+    expect run_command("diagnose s B1") == refusal("B1: the board's captures are damaged")
+  })
+}
+
+// The run before it may have left a capture in the log that's neither durable nor in the receipt.
+test "whatever failed before it, record with no captures guards all that the board has"
+    with scenarios {
+  with_store(() => {
+    record_board("B1", "A 0110\n")
+    copy_log("B1", "backup")
+    simulate(() => { _ = run_command("record s B1", input: "B 1111\n") })
+    record_board("B1", "")
+
+    scenarios.power_loss()
+    kept = run_command("show s B1")
+    copy_log("backup", "B1")
+    expect kept == CommandResult { stdout: "A 0110\n" }
+      or kept == CommandResult { stdout: "A 0110\nB 1111\n" }
+        and run_command("show s B1") == refusal("the board's captures are damaged")
+  })
+}
+
+test "a board that has never had a capture gets no receipt, and stays unlisted" with scenarios {
+  with_store(() => {
+    for input in ["", "# Nothing yet\n"] { record_board("B1", input) }
+    expect scenarios.read_file_bytes("s/receipts/B1") is none
+    expect run_command("diagnose s") == CommandResult {}
+    expect run_command("summary s") == CommandResult { stdout: no_boards }
+  })
+}

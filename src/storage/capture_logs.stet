@@ -44,6 +44,7 @@ pub fn record<E>(
 ) {
   // The log is the only copy of the captures, so no checkpoint may take the place of its records.
   claim before wal.run_writer(_, _) { wal.Writer.disable_checkpoints called }
+  claim if succeeds { record_all returned _ }
 
   if is_unused_dot_name(store, name) { fail LogError.dot_name }
 
@@ -134,6 +135,13 @@ fn record_all<E>(
   next_batch: fn() -> List<NetPattern>? fails E,
   confirm: fn([NetPattern]) fails E,
 ) {
+  // Whatever was sent, a run that succeeds has noted all of the board's captures in its receipt.
+  claim if succeeds {
+    last Receipt.note(captures: noted) returned _ and noted == history.captured_count()
+  }
+
+  claim before Receipt.note(_, _) { save returned _ }
+
   while next_batch() is some(batch) {
     record_batch(edit history, edit receipt, store, batch, confirm)
   }
