@@ -33,6 +33,8 @@
     the board is reported as an error.
 15. `--net` changes no board's first line, and with a net from the netlist it changes no exit code.
 16. Text after a carriage return is never dropped as part of a comment.
+17. Once `record` has succeeded, losing any of that board's captures is reported, while its receipt is
+    kept.
 
 ## Other rules
 - A suspect is matched net by net, and not against the whole board. If A and B short and read as C's
@@ -85,8 +87,8 @@
 - A board whose folder is gone is damaged too. To take a board out of a store, move both
   `boards/NAME` and `receipts/NAME`.
 - A damaged receipt makes its board damaged until it's removed, and the next `record` or `retest`
-  makes it again. Any other file that's put in `receipts/` is taken for a damaged receipt, unless
-  it's a dot file.
+  that succeeds makes it again. Any other file that's put in `receipts/` is taken for a damaged
+  receipt, unless it's a dot file.
 - Every command passes over a dot file in `receipts/` that has no board's folder, unless it's a sound
   receipt, which is reported as a lost board. One that can't be read might be, so it's an error.
 - A crash can leave a sound receipt there as `.NAME.HEX.saving~`. That's passed over too, so long as

@@ -242,6 +242,18 @@ then judged by the last test that's left, which may have passed. A test whose `r
 before it printed its line can be lost unnoticed too, since the receipt may not have it yet. A board
 that loses both its folder and its receipt is simply no longer listed.
 
+### Renewing a receipt
+Whenever `record` succeeds on a board that has captures, it leaves a full receipt on disk. So to renew
+one, send it no captures. That prints nothing and changes no report. If the receipt is damaged, remove
+it first.
+
+```sh
+faultlog record store SN1 < /dev/null
+```
+
+The new receipt is for the log as it is now, and can't show what was lost or replaced before. So look
+at the board's `history` first.
+
 ## Speed
 A board of 100,000 nets and 128 vectors took 0.4 s to record and 0.1 s to diagnose, and diagnosing
 2,000 boards of 2,000 nets took 2 s. Each confirmation takes three syncs, which came to about 1 ms,

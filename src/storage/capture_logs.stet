@@ -35,7 +35,8 @@ const closing_note = "captures.end"
 
 // Adds captures to a board's latest test until `next_batch` returns none. `confirm` is given each
 // capture once it's durable. If one is refused, those before it are still saved and confirmed, and
-// if it conflicts it's saved with them.
+// if it conflicts it's saved with them. A run that succeeds leaves a full receipt for any board
+// that has captures.
 pub fn record<E>(
   store: Store,
   name: Str,
@@ -140,11 +141,15 @@ fn record_all<E>(
     last Receipt.note(captures: noted) returned _ and noted == history.captured_count()
   }
 
-  claim before Receipt.note(_, _) { save returned _ }
+  claim before Receipt.note(_, _) { last wal.wait_synced returned true }
 
   while next_batch() is some(batch) {
     record_batch(edit history, edit receipt, store, batch, confirm)
   }
+
+  // The receipt may be missing or out of date, and there may have been no batch to renew it.
+  wait_until_durable()
+  receipt.note(history.captured_count())
 }
 
 fn record_batch<E>(
@@ -202,6 +207,10 @@ fn save(record: List<u8>?) {
   }
 
   if record is some(contents) { _ = wal.write(contents) }
+  wait_until_durable()
+}
+
+fn wait_until_durable() {
   if not wal.wait_synced(wal.last_seq()) { fail LogError.not_saved }
 }
 

@@ -30,12 +30,15 @@ internal fn folder(store: Store) -> Path { "{store.folder}/receipts" }
 // Returns none if the receipt is damaged. A missing one is for no captures.
 internal fn read(store: Store, name: Str) -> Receipt? {
   path: Path = "{folder(store)}/{name}"
-  contents = io.read(path) catch io.Error { reason: :missing, .. } {
-    return Receipt { path, saved: SavedReceipt { captures: 0 }, is_met: true }
-  }
+  contents = read_file(path)
+    else return Receipt { path, saved: SavedReceipt { captures: 0 }, is_met: true }
 
   saved = try bytes.try_decode<SavedReceipt>(try checksums.strip(contents))
   Receipt { path, saved, is_met: false }
+}
+
+fn read_file(path: Path) -> List<u8>? {
+  io.read(path) catch io.Error { reason: :missing, .. } { none }
 }
 
 // `captures` is how many the board has with this record's. A record that only has a conflict, or
@@ -62,8 +65,11 @@ internal fn Receipt.note(edit self, captures: Size) {
   if captures == 0 { return }
 
   latest = SavedReceipt { captures, checksum: @checksum }
-  if latest != @saved {
-    io.save(@path, checksums.add(bytes.encode(latest)))
+  contents = checksums.add(bytes.encode(latest))
+
+  // A run can last as long as its station does, so the file may have changed since it was read.
+  if latest != @saved or read_file(@path) != contents {
+    io.save(@path, contents)
     @saved = latest
   } else if not @is_durable {
     // The run that saved it may have stopped before its name was durable.
