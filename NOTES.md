@@ -19,7 +19,7 @@
    ambiguous. With `--net`, it names all of them or none.
 6. A board's report after a crash is the same as it was before.
 7. Damaged files are reported, and never turned into a diagnosis. If any test is damaged or lost,
-   even an empty one, its board is damaged.
+   even an empty one, its board is damaged. README.md says what can be missed without a full receipt.
 8. A board is only diagnosed against the netlist that it was recorded against.
 9. Once a net has misread, the report names every single short or open that would give just the
    captures so far. With `--net`, that holds if the report has any suspect.

@@ -222,13 +222,21 @@ reported, that the board's receipt is saved before each confirmation and matches
 
 ## What's checked at run time
 Each time a board is read, its records are checked against their checksums and the netlist's
-fingerprint, and against the board's receipt, which has the number of confirmed captures and a
-checksum of the records of its captures, conflicts and retests. So a log that has been changed, cut
-short, emptied, removed or replaced by another is reported, unless it still begins with all of those
-records. All of a board's tests are in that log, so if any is damaged or lost, even an empty one, the
-whole board is damaged. The netlist and the receipts have checksums of their own. Neither a log nor a
-receipt has its board's name, so if both are moved or copied to another name, they're read as that
-board's.
+fingerprint, and against the board's receipt. A full receipt has the number of confirmed captures and
+a checksum of the records of its captures, conflicts and retests. With one, a log that has been
+changed, cut short, emptied, removed or replaced by another is reported, unless it still begins with
+all of those records. All of a board's tests are in that log, so if any is damaged or lost, even an
+empty one, the whole board is damaged. The netlist and the receipts have checksums of their own.
+Neither a log nor a receipt has its board's name, so if both are moved or copied to another name,
+they're read as that board's.
+
+A receipt from the second release (6f4fe43) isn't full, since it has only a number of captures. Until
+it's renewed, as below, two kinds of damage can go without a report:
+- The log can be replaced by another that has as many captures, or more. So a bad board can pass on a
+  good board's log.
+- If that release was killed or lost power, the number may count only the first captures of that run.
+  The log can then be cut short after those, and the board is called incomplete, or judged by the
+  captures that are left.
 
 A board has no receipt if that was removed, or if only the first release has recorded it. Its captures
 can then go missing without a report: if its last run crashed and the log is damaged, if
@@ -243,9 +251,9 @@ before it printed its line can be lost unnoticed too, since the receipt may not 
 that loses both its folder and its receipt is simply no longer listed.
 
 ### Renewing a receipt
-Whenever `record` succeeds on a board that has captures, it leaves a full receipt on disk. So to renew
-one, send it no captures. That prints nothing and changes no report. If the receipt is damaged, remove
-it first.
+Whenever `record` or `retest` succeeds on a board that has captures, it leaves a full receipt on disk.
+So to renew one that's missing or from the second release, send `record` no captures. That prints
+nothing and changes no report. If the receipt is damaged, remove it first.
 
 ```sh
 faultlog record store SN1 < /dev/null
@@ -281,5 +289,5 @@ still finds every suspect, so it takes as much memory, even for a board that it 
 src/decode has the netlist, a board's tests, the diagnosis and the lot's counts, and can't touch a
 file. src/storage has the store's files: `netlist`, and for each board a write-ahead log in
 `boards/NAME` and a receipt for its records in `receipts/NAME`. src/command has the subcommands and
-their text. src/first_release and src/before_retests have stores that earlier releases saved, for the
-tests.
+their text. src/first_release, src/second_release and src/before_retests have stores that earlier
+releases saved, for the tests.

@@ -2102,3 +2102,62 @@ test "a board that has never had a capture gets no receipt, and stays unlisted" 
     expect run_command("summary s") == CommandResult { stdout: no_boards }
   })
 }
+
+// The second release saved this store for `two_codes`. GOOD read them, and BAD read D1 as 1111. So
+// did KILLED, whose run was killed after `saved D1`. The logs' padding has been cut short.
+const second_release = embed "second_release/"
+
+fn with_second_release_store(scene: fn()) {
+  with_tool(() => {
+    for (name, contents) in second_release { scenarios.write_file("s/{name}", contents) }
+    scene()
+  })
+}
+
+const d1_is_open = "  D1 read 1111, expected 1100\n  suspect: open D1\n"
+
+test "a store from the second release is still read, and renewing its receipts changes no report"
+    with scenarios {
+  with_second_release_store(() => {
+    failure = "fail, 1 net misread\n{d1_is_open}"
+    report = CommandResult { exit_code: 1, stdout: "BAD: {failure}GOOD: pass\nKILLED: {failure}" }
+    expect run_command("diagnose s") == report
+
+    for name in ["GOOD", "BAD", "KILLED"] {
+      expect run_command("record s {name}") == CommandResult {}
+    }
+
+    scenarios.power_loss()
+    expect run_command("diagnose s") == report
+  })
+}
+
+table Renewal | command: Str | input: Str {
+  no_captures | "record"     | ""
+  comment     | "record"     | "# Nothing more\n"
+  sent_again  | "record"     | "CLK 0110\n"
+  retest      | "retest"     | ""
+}
+
+test "once its receipt is renewed, a second-release board can't be replaced or cut short"
+    with scenarios {
+  with_second_release_store(() => {
+    name = each("BAD", "KILLED")
+    path = "s/boards/{name}/captures.0"
+    log = scenarios.read_file_bytes(path) else panic("it was recorded")
+    renewal = each(Renewal.all)
+    expect run_command("{renewal.command} s {name}", input: renewal.input).exit_code == 0
+    scenarios.power_loss()
+
+    if each(false, true) {
+      copy_log("GOOD", name)
+    } else {
+      // Only the receipt is left to show that there was more.
+      scenarios.write_file(path, log[..log.find_bytes("D1") else panic("D1 was captured")])
+      scenarios.write_file("s/boards/{name}/captures.1", "")
+      scenarios.remove_file("s/boards/{name}/captures.end")
+    }
+
+    expect run_command("diagnose s {name}") == refusal("{name}: the board's captures are damaged")
+  })
+}

@@ -1,0 +1,2 @@
+
+701182916 105 2 1 15

@@ -1,0 +1,2 @@
+
+1626820323 104 2 1 15

@@ -1,0 +1,1 @@
+ÅF&8f-
