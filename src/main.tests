@@ -2161,3 +2161,20 @@ test "once its receipt is renewed, a second-release board can't be replaced or c
     expect run_command("diagnose s {name}") == refusal("{name}: the board's captures are damaged")
   })
 }
+
+const crossed_codes = "A 1100\nB 0011\nC 1010\nD 0101\n"
+
+test "an ambiguous finding says so if no one of its suspects is enough" with scenarios {
+  with_tool(() => {
+    expect run_command("load s", input: crossed_codes).exit_code == 0
+    record_board("X", "A 0000\nB 0000\nC 0000\nD 0000\n")
+    finding = """
+        ambiguous: 2 suspects would each read 0000 (none is enough alone)
+          short A B
+          short C D
+      """
+    for command in ["diagnose s", "diagnose s --net A", "history s X"] {
+      expect run_command(command).stdout.ends_with("\n{finding}\n")
+    }
+  })
+}
