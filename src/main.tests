@@ -289,7 +289,10 @@ fn model_report(name: Str, nets: [ModelNet], conflicts: [Text] = []) -> CommandR
     if alike.size == 1 {
       details.push("  suspect: {fault.kind} {fault.nets.join(" ")}{fault.note}")
     } else if alike[0] == fault {
-      details.push("  ambiguous: {alike.size} suspects would each read {fault.reads}")
+      to_mend = misread.filter(net => net.capture == fault.reads)
+      is_one_enough = alike.any(other => to_mend.all(net => other.nets.has(net.name)))
+      warning = if is_one_enough { "" } else { " (none is enough alone)" }
+      details.push("  ambiguous: {alike.size} suspects would each read {fault.reads}{warning}")
       for other in alike {
         is_likeliest = explaining == [other]
         note = if is_likeliest { " (most likely: it explains every misread)" } else { "" }
@@ -2176,5 +2179,28 @@ test "an ambiguous finding says so if no one of its suspects is enough" with sce
     for command in ["diagnose s", "diagnose s --net A", "history s X"] {
       expect run_command(command).stdout.ends_with("\n{finding}\n")
     }
+  })
+}
+
+// A bridge's nets all read the AND of their codes. One other net is given each kind of reading.
+test "whatever nets are bridged, the report says whether one repair could do" (
+  bridged: [Slot; 4],
+  other: Slot,
+) with scenarios {
+  var nets = List.filled_by(7, code => {
+    ModelNet { name: "N{code}", code: stretched(code, 1), capture: stretched(code, 1) }
+  })
+
+  var reads = "111"
+  joined = bridged[..each(2, 3, 4)]
+  for at in joined { reads = and_of(reads, nets[at].code) }
+  for at in joined { nets[at].capture = reads }
+
+  readings: List<Text?> = [nets[other].capture, reads, "111", none]
+  nets[other].capture = each(readings)
+  with_tool(() => {
+    load_nets(nets)
+    record_board("B1", capture_lines(nets))
+    expect run_command("diagnose s") == model_report("B1", nets)
   })
 }

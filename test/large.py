@@ -72,13 +72,25 @@ numbers = range(2**12 - 1)
 run("load", "counting", text=lines(numbers, 12))
 shorts = [f"short N{a} N{b}" for a, b in itertools.combinations(numbers, 2) if a & b == 0]
 assert details("counting", "dead", lines([0] * len(numbers), 12), 1) == [
-    f"ambiguous: {len(shorts)} suspects would each read {'0' * 12}",
+    f"ambiguous: {len(shorts)} suspects would each read {'0' * 12} (none is enough alone)",
     *shorts,
 ]
 
 # N0 read its code, but it's in the one ambiguous finding, which is kept whole.
 report = run("diagnose", "counting", "--net", "N0", exit_code=1).splitlines()
 assert [line.strip() for line in report[2:]] == shorts
+
+# Each board has a bridge of three nets, whose codes count from 1.
+numbers = range(1, 501)
+run("load", "bridges", text=lines(numbers, 9))
+for board in range(100):
+    a, b, c = bridged = random.sample(numbers, 3)
+    captures = [a & b & c if code in bridged else code for code in numbers]
+    report = details("bridges", f"B{board}", lines(captures, 9), 1)
+    misread = {f"N{code - 1}" for code in bridged if code != a & b & c}
+    is_one_enough = any(misread <= set(line.split()) for line in report if line.startswith("short"))
+    for heading in [line for line in report if line.startswith("ambiguous")]:
+        assert heading.endswith("(none is enough alone)") != is_one_enough, report
 
 # Finding this board's suspects takes 20 s, and none of these commands needs them.
 numbers = range(1, NET_COUNT + 1)
