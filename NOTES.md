@@ -76,6 +76,9 @@
   findings of shorts by their first suspect. Opens come after them.
 - "Most likely" is printed only in an ambiguous finding, and only when exactly one suspect explains
   every misread.
+- "None is enough alone" is printed only in an ambiguous finding. It counts a net that misread as the
+  finding's pattern even if that net is `unexplained`, and goes by first captures. With `--net`, it
+  still counts every net.
 - Several opens aren't ambiguous, though they all read as ones, since each has its own net.
 - `--net` takes the next argument as the net's name, even if it looks like an option. If it's given
   twice, the last one counts.

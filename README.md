@@ -50,6 +50,15 @@ short is also a suspect if one of its nets misread as that AND and the other was
 is noted, as in `short CLK RESET (RESET not captured)`. A net that misread and is in no suspect is
 listed as `unexplained`.
 
+If no one suspect in an ambiguous finding names every net that misread as its pattern, the heading
+says so. This can mean several shorts, or a bridge of three or more nets, so don't stop at one repair:
+
+```text
+  ambiguous: 2 suspects would each read 0000 (none is enough alone)
+```
+
+Nets that read their own code or another pattern, or weren't captured, don't count toward that.
+
 `record` prints `saved NET` once that capture is on disk, so a station can keep the pipe open and
 send captures as it takes them. After a crash, run `record` again with the rest of the board, or with
 all of it. There's no separate step for recovery.
@@ -148,6 +157,9 @@ For one test of a board:
   however few nets were captured.
 - Shorts that would read alike are grouped as one finding, whose pattern is the AND of each one's two
   codes. Each open is a finding of its own.
+- A finding of shorts is marked as "none is enough alone" exactly when no one of them names every net
+  that misread as its pattern. No finding is marked if one short or open would give just the captures
+  so far. Printing that in an ambiguous finding's heading is only tested.
 - A board passes exactly when every net was captured and read its code, and there's no conflict. It
   then has no suspects. It fails exactly when a net misread or there's a conflict, so it always fails
   if it has a suspect. Otherwise it's incomplete.

@@ -67,7 +67,8 @@ fn write<E>(
     }
 
     capture = digits(finding.capture, netlist)
-    add("  ambiguous: {finding.suspects.size} suspects would each read {capture}\n")
+    warning = if finding.is_none_enough { " (none is enough alone)" } else { "" }
+    add("  ambiguous: {finding.suspects.size} suspects would each read {capture}{warning}\n")
     for fault in finding.suspects {
       note = if diagnosis.most_likely == fault {
         " (most likely: it explains every misread)"

@@ -12,7 +12,12 @@ import ./patterns
 pub type Verdict = passed | failed | incomplete
 
 // The suspects that would all produce one capture.
-pub data Finding { capture: U128, suspects: List<Fault> }
+pub data Finding {
+  capture: U128,
+  suspects: List<Fault>,
+  // whether they're shorts, and no one of them is on every net that misread as that capture
+  is_none_enough: Bool = false,
+}
 
 pub data Diagnosis {
   verdict: Verdict,
@@ -62,6 +67,19 @@ spec fn is_on(net: Int, fault: Fault) -> Bool {
   match fault {
     :short(a, b) => net == a or net == b
     :open(opened) => net == opened
+  }
+}
+
+// The fault is on every net that misread as this capture.
+spec fn is_enough(fault: Fault, capture: U128, netlist: Netlist, board: Board) -> Bool {
+  every at in 0..board.captures.size {
+    if is_misread(at, netlist, board) and board.captures[at] == capture { is_on(at, fault) }
+  }
+}
+
+spec fn is_rightly_marked(finding: Finding, netlist: Netlist, board: Board) -> Bool {
+  finding.is_none_enough == every fault in finding.suspects {
+    fault is :short(_, _) and not is_enough(fault, finding.capture, netlist, board)
   }
 }
 
@@ -153,6 +171,9 @@ pub fn diagnose(netlist: Netlist, board: Board) -> Diagnosis {
 
   claim are_apart(result.findings)
 
+  // A finding of shorts is marked just when none of them is on every net that misread as it.
+  claim every finding in result.findings { is_rightly_marked(finding, netlist, board) }
+
   // A fault is called most likely just when it would give a failing board's captures, and no other
   // would.
   claim every fault: Fault {
@@ -199,7 +220,7 @@ pub fn diagnose(netlist: Netlist, board: Board) -> Diagnosis {
   Diagnosis {
     verdict,
     misread,
-    findings: findings_of(suspects, netlist),
+    findings: findings_of(suspects, netlist, board),
     most_likely: only_explanation(misread, suspects),
     unexplained: untouched(misread, suspects),
     conflicts: board.conflicts,
@@ -270,6 +291,18 @@ pub proof fn one_net_is_safe_to_view(net: Size, netlist: Netlist, board: Board) 
   }
 }
 
+// If one repair could mend the board, no finding says that none is enough.
+pub proof fn one_real_fault_is_enough(fault: Fault, netlist: Netlist, board: Board) {
+  require board.captures.size == netlist.nets.size
+
+  spec diagnosis = diagnose(netlist, board)
+  claim every finding in diagnosis.findings {
+    if would_give_captures(fault, netlist, board) { not finding.is_none_enough }
+  } by {
+    real_fault_is_in_each_finding(fault, netlist, board)
+  }
+}
+
 // A board with just one fault has just one finding, since each net that misread reads alike.
 proof fn real_fault_is_in_each_finding(fault: Fault, netlist: Netlist, board: Board) {
   require board.captures.size == netlist.nets.size
@@ -326,13 +359,15 @@ fn misread_nets(netlist: Netlist, board: Board) -> List<Size> {
 
 // Shorts that read alike share a finding. Each open has its own, after the shorts, since one net
 // being open casts no doubt on another.
-fn findings_of(suspects: [Fault], netlist: Netlist) -> List<Finding> {
+fn findings_of(suspects: [Fault], netlist: Netlist, board: Board) -> List<Finding> {
+  require board.captures.size == netlist.nets.size
   proved require has_no_repeats(suspects)
   claim every finding in result {
     is_well_grouped(finding, netlist) and has_no_repeats(finding.suspects)
   }
 
   claim are_apart(result)
+  claim every finding in result { is_rightly_marked(finding, netlist, board) }
   claim every fault in suspects { is_listed(fault, result) }
   claim every finding in result {
     every fault in finding.suspects { suspects.has(fault) }
@@ -357,6 +392,7 @@ fn findings_of(suspects: [Fault], netlist: Netlist) -> List<Finding> {
     invariant are_apart(opens) and every finding in opens {
       finding.suspects.size == 1
         and finding.capture == patterns.all_ones(netlist.vectors)
+        and not finding.is_none_enough
         and every open in finding.suspects { suspects[..at].has(open) and open is :open(_) }
     }
 
@@ -367,7 +403,49 @@ fn findings_of(suspects: [Fault], netlist: Netlist) -> List<Finding> {
     }
   }
 
-  shorts.map((capture, alike) => Finding { capture, suspects: alike }) + opens
+  misread = misread_by_capture(netlist, board)
+  shorts.map((capture, alike) => {
+    is_one_enough = any_explains(alike, misread.get(capture) else [])
+    Finding { capture, suspects: alike, is_none_enough: not is_one_enough }
+  }) + opens
+}
+
+fn misread_by_capture(netlist: Netlist, board: Board) -> Map<U128, List<Size>> {
+  require board.captures.size == netlist.nets.size
+  claim every at, capture in board.captures {
+    if is_misread(at, netlist, board) and capture is some(bits) {
+      result.has(bits) and result[bits].has(at)
+    }
+  }
+
+  claim every bits, nets in result {
+    is_rising(nets) and every at in nets {
+      is_misread(at, netlist, board) and board.captures[at] == bits
+    }
+  }
+
+  var alike = Map<U128, List<Size>>()
+  for at, net in netlist.nets {
+    invariant every bits, nets in alike {
+      is_rising(nets) and every done in nets {
+        done < at and is_misread(done, netlist, board) and board.captures[done] == bits
+      }
+    }
+
+    if board.captures[at] is some(bits) and bits != net.code {
+      alike.get_or_insert(bits, []).push(at)
+    }
+  }
+
+  alike
+}
+
+fn any_explains(suspects: [Fault], misread: [Size]) -> Bool {
+  proved require is_rising(misread)
+  claim result == any fault in suspects { explains(fault, misread) }
+
+  // No fault is on three nets, so a dead board's millions of suspects needn't be tried.
+  misread.size <= 2 and suspects.any(fault => misread.all(net => fault.touches(net)))
 }
 
 spec fn explains(fault: Fault, misread: [Size]) -> Bool {

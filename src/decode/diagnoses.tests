@@ -34,6 +34,20 @@ test "no suspect is the most likely if several explain every misread" {
   expect diagnosis_of("A=0010 B=0010").most_likely == :short(0, 1)
 }
 
+fn marks_of(captures: Str) -> List<Bool> {
+  netlist = netlist_of("A=1100 B=0011 C=1010 D=0101 E=0000 F=1110")
+  diagnose(netlist, board_of(netlist, captures)).findings.map(finding => finding.is_none_enough)
+}
+
+test "only the nets that misread as a finding's pattern decide whether one suspect is enough" {
+  expect marks_of("A=0000 B=0000 C=1010 D=0101 E=0000 F=0001") == [false]
+  expect marks_of("A=0000 B=0000 C=1111 D=1111") == [false, false, false]
+  expect marks_of("A=0000 C=0000") == [true]
+
+  // F is in no suspect, but mending one would leave it as it is.
+  expect marks_of("A=0000 B=0000 C=1010 D=0101 E=0001 F=0000") == [true]
+}
+
 test "two opens aren't ambiguous, and neither explains the board" {
   diagnosis = diagnosis_of("A=1111 B=1111 C=0010 D=0001")
   expect diagnosis.findings.map(finding => finding.suspects) == [[:open(0)], [:open(1)]]
@@ -57,7 +71,7 @@ test "each single fault, put on a good board, is found and is the most likely" {
   diagnosis = diagnose(netlist, board_of(netlist, entries_of(captures)))
   expect diagnosis.findings.size == 1
   expect diagnosis.findings[0].suspects.count(suspect => suspect == fault) == 1
-  expect diagnosis.most_likely == fault
+  expect diagnosis.most_likely == fault and not diagnosis.findings[0].is_none_enough
   expect diagnosis.unexplained.is_empty()
 }
 
