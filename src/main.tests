@@ -2204,3 +2204,58 @@ test "whatever nets are bridged, the report says whether one repair could do" (
     expect run_command("diagnose s") == model_report("B1", nets)
   })
 }
+
+test "history clears a net that conflicted only in the test that really clears it" with scenarios {
+  with_two_nets(() => {
+    record_tests("B1", ["CLK 0110\nD1 1111\n", "{two_codes}D1 1111\n", two_codes])
+    report = """
+      B1: fail, 1 net misread (test 1)
+        D1 read 1111, expected 1100
+        suspect: open D1
+      B1: fail, readings conflict (test 2)
+        conflict: D1 later read 1111
+      B1: pass (test 3)
+        cleared: D1
+      """
+    expect run_command("history s B1") == CommandResult { stdout: "{report}\n" }
+  })
+}
+
+test "a board with two shorts is mended over three tests, despite a bad line and a conflict"
+    with scenarios {
+  with_tool(() => {
+    with_crlf = crossed_codes.replace("\n", "\r\n")
+    expect run_command("load s", input: "# codes\r\n{with_crlf}")
+      == CommandResult { stdout: "loaded 4 nets, 4 vectors\n" }
+    record_board("X", "A 0000\nB 0000\nC 0000\nD 0000\n")
+
+    expect run_command("retest s X") == started("X", 2)
+    expect run_command("record s X", input: "D 0101\n# again\rC 1111\r\nB 0011\n")
+      == CommandResult { ..refusal("line 2: {hidden_line}"), stdout: "saved D\n" }
+    second = run_command("record s X", input: "A 1100\nB 0011\nA 1111\n")
+    expect second.exit_code == 2 and second.stdout == "saved A\nsaved B\n"
+    expect second.stderr.contains("retest")
+
+    expect run_command("retest s X") == started("X", 3)
+    expect run_command("record s X", input: "# mended\r \r\n{with_crlf}")
+      == CommandResult { stdout: "saved A\nsaved B\nsaved C\nsaved D\n" }
+    report = """
+      X: fail, 4 nets misread (test 1)
+        A read 0000, expected 1100
+        B read 0000, expected 0011
+        C read 0000, expected 1010
+        D read 0000, expected 0101
+        ambiguous: 2 suspects would each read 0000 (none is enough alone)
+          short A B
+          short C D
+      X: fail, readings conflict, only 3 of 4 nets captured (test 2)
+        conflict: A later read 1111
+        cleared: B
+        cleared: D
+      X: pass (test 3)
+        cleared: A
+        cleared: C
+      """
+    expect run_command("history s X") == CommandResult { stdout: "{report}\n" }
+  })
+}
