@@ -1778,6 +1778,8 @@ fn ModelBoard.history(self) -> CommandResult {
     exit_code = report.exit_code
     for net in tested.nets.filter(net => net.capture is not none) {
       is_bad = net.has_misread()
+      if not is_bad and tested.conflicts.any(line => line.words().has(net.name)) { continue }
+
       if was_bad.get(net.name) == true and not is_bad { stdout.add("  cleared: {net.name}\n") }
       if was_bad.get(net.name) == false and is_bad { stdout.add("  newly misread: {net.name}\n") }
       was_bad[net.name] = is_bad
@@ -2257,5 +2259,28 @@ test "a board with two shorts is mended over three tests, despite a bad line and
         cleared: C
       """
     expect run_command("history s X") == CommandResult { stdout: "{report}\n" }
+  })
+}
+
+// What one test was sent for net A.
+table Readings    | lines: List<Text> {
+  not_captured    | ["B 0011"]
+  good            | ["A 0110"]
+  bad             | ["A 1111"]
+  good_then_bad   | ["A 0110", "A 1111"]
+  bad_then_good   | ["A 1111", "A 0110"]
+  beside_conflict | ["A 0110", "B 0011", "B 1111"]
+}
+
+test "whatever a net reads over three tests, its history matches the plain model" with scenarios {
+  with_store(() => {
+    var board = ModelBoard { name: "B1", tests: [blank_model_test()] }
+    for at, readings in [each(Readings.all), each(Readings.all), each(Readings.all)] {
+      if at > 0 { check_model_retest(edit board) }
+      check_model_record(edit board, readings.lines)
+    }
+
+    expect run_command("history s B1") == board.history()
+    expect run_command("summary s") == model_lot([board])
   })
 }

@@ -37,6 +37,14 @@ pub fn changes(netlist: Netlist, earlier: [Board], board: Board) -> List<Change>
     result.has(change) == has_changed(change, netlist, earlier, board)
   }
 
+  // A net is never called cleared in a test in which it misread or conflicted.
+  claim every change in result {
+    if change.kind is :cleared {
+      board.captures[change.net] == netlist.nets[change.net].code
+        and every reading in board.conflicts { reading.net != netlist.nets[change.net].name }
+    }
+  }
+
   // Each net is listed once at most, in the netlist's order.
   claim every at in 1..result.size { result[at - 1].net < result[at].net }
 
