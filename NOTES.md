@@ -35,6 +35,7 @@
 16. Text after a carriage return is never dropped as part of a comment.
 17. Once `record` has succeeded, losing any of that board's captures is reported, while its receipt is
     kept.
+18. A net is never called cleared in a test in which it misread or conflicted.
 
 ## Other rules
 - A suspect is matched net by net, and not against the whole board. If A and B short and read as C's

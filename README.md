@@ -111,7 +111,8 @@ SN3: pass (test 2)
 ```
 
 `history` compares each net that a test captured with the last earlier test that captured it. It's
-`cleared` if it misread then and reads its code now, and `newly misread` if the reverse.
+`cleared` if it misread then and reads its code now, and `newly misread` if the reverse. For these
+lines, a net that first read its code and then conflicted counts as not captured in that test.
 
 `summary` counts each board by its latest test, and a pass is "after failing" if any earlier test
 failed. A net's line counts the boards on which it misread in any test. A damaged board is reported
@@ -185,7 +186,7 @@ Across a board's tests:
 - A retest keeps every test so far as it was. It adds an empty one exactly when the latest has a
   capture.
 - A net is cleared or newly misread exactly by the rule above, and is listed once, in the netlist's
-  order.
+  order. It's never cleared in a test in which it misread or conflicted.
 - A summary gives each board one result, by the same rule as its latest test's diagnosis. That's
   "pass after failing" exactly when it passes and an earlier test failed. Adding up the results for
   the first line is only tested.

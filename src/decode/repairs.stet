@@ -9,23 +9,28 @@ pub type ChangeKind = cleared | newly_misread
 
 pub data Change { net: Size, kind: ChangeKind }
 
-spec fn is_captured(net: Int, board: Board) -> Bool {
-  0 <= net < board.captures.size and board.captures[net] is not none
+// A net that read its code and then conflicted is neither good nor misread, so it counts as not
+// captured.
+spec fn is_captured(net: Int, netlist: Netlist, board: Board) -> Bool {
+  0 <= net < min(netlist.nets.size, board.captures.size)
+    and board.captures[net] is not none
+    and (is_misread(net, netlist, board)
+      or every reading in board.conflicts { reading.net != netlist.nets[net].name })
 }
 
-spec fn is_last_to_capture(at: Int, net: Int, tests: [Board]) -> Bool {
+spec fn is_last_to_capture(at: Int, net: Int, netlist: Netlist, tests: [Board]) -> Bool {
   0 <= at < tests.size
-    and is_captured(net, tests[at])
-    and every later in at + 1..tests.size { not is_captured(net, tests[later]) }
+    and is_captured(net, netlist, tests[at])
+    and every later in at + 1..tests.size { not is_captured(net, netlist, tests[later]) }
 }
 
 spec fn has_changed(change: Change, netlist: Netlist, earlier: [Board], board: Board) -> Bool {
   net = change.net
   net < netlist.nets.size
-    and is_captured(net, board)
+    and is_captured(net, netlist, board)
     and is_misread(net, netlist, board) == (change.kind is :newly_misread)
     and any at in 0..earlier.size {
-      is_last_to_capture(at, net, earlier)
+      is_last_to_capture(at, net, netlist, earlier)
         and is_misread(net, netlist, earlier[at]) == (change.kind is :cleared)
     }
 }
@@ -48,14 +53,54 @@ pub fn changes(netlist: Netlist, earlier: [Board], board: Board) -> List<Change>
   // Each net is listed once at most, in the netlist's order.
   claim every at in 1..result.size { result[at - 1].net < result[at].net }
 
+  conflicted = conflicted_nets(board)
+  conflicted_earlier = earlier.map(tested => conflicted_nets(tested))
   var found = List<Change>()
   for at, net in netlist.nets {
-    now = board.captures[at] else continue
-    before = earlier.last_where(tested => tested.captures[at] is not none) else continue
-    was_good = before.captures[at] == net.code
-    if now == net.code and not was_good { found.push(Change { net: at, kind: :cleared }) }
-    if now != net.code and was_good { found.push(Change { net: at, kind: :newly_misread }) }
+    if not counts_as_captured(at, netlist, board, conflicted) { continue }
+
+    before = last_to_capture(at, netlist, earlier, conflicted_earlier) else continue
+    was_good = earlier[before].captures[at] == net.code
+    is_good = board.captures[at] == net.code
+    if is_good and not was_good { found.push(Change { net: at, kind: :cleared }) }
+    if was_good and not is_good { found.push(Change { net: at, kind: :newly_misread }) }
   }
 
   found
+}
+
+spec fn names_conflicts(names: Set<Text>, board: Board) -> Bool {
+  every name: Text {
+    names.has(name) == any reading in board.conflicts { reading.net == name }
+  }
+}
+
+// This saves searching a test's conflicts once for each net.
+fn conflicted_nets(board: Board) -> Set<Text> {
+  claim names_conflicts(result, board)
+
+  Set.of(board.conflicts.map(reading => reading.net))
+}
+
+fn counts_as_captured(at: Size, netlist: Netlist, board: Board, conflicted: Set<Text>) -> Bool {
+  claim if names_conflicts(conflicted, board) { result == is_captured(at, netlist, board) }
+
+  net = netlist.nets[at]
+  capture = board.captures[at] else return false
+  capture != net.code or not conflicted.has(net.name)
+}
+
+fn last_to_capture(at: Size, netlist: Netlist, tests: [Board], conflicted: [Set<Text>]) -> Size? {
+  proved require conflicted.size == tests.size
+  proved require every test_at, board in tests { names_conflicts(conflicted[test_at], board) }
+  claim match result {
+    some(last) => is_last_to_capture(last, at, netlist, tests)
+    none => every board in tests { not is_captured(at, netlist, board) }
+  }
+
+  for test_at, board in reverse tests {
+    if counts_as_captured(at, netlist, board, conflicted[test_at]) { return test_at }
+  }
+
+  none
 }
