@@ -1,10 +1,7 @@
 # Notes
 
 ## Open questions about the spec
-- Should `diagnose --net` trim an ambiguous finding? Its ticket keeps only "the suspects that name"
-  the net, but rule 5 has the report name all the faults that read alike, and a trimmed list could
-  hide the likeliest. The ticket doesn't mention that rule, so it stands: if any suspect in an
-  ambiguous finding names the net, the whole finding is printed.
+None.
 
 ## Rules that must always hold
 1. Once the station is told that a capture is saved, it's never lost or changed, even if the power
@@ -16,7 +13,7 @@
 4. A test whose captures all match has no suspects, and a board passes only if every net was
    captured and matched in its latest test, and none later read differently in that test.
 5. When several faults would produce the same capture, the report names them all and says that it's
-   ambiguous. With `--net`, it names all of them or none.
+   ambiguous. With `--net`, it names all of them or none: an ambiguous finding is printed whole.
 6. A board's report after a crash is the same as it was before.
 7. Damaged files are reported, and never turned into a diagnosis. If any test is damaged or lost,
    even an empty one, its board is damaged. README.md says what can be missed without a full receipt.
