@@ -225,6 +225,8 @@ reported, that the board's receipt is saved before each confirmation and matches
 - A conflict that `record` has reported survives the same faults, on a board of four nets. So does a
   test that `retest` has said started, and the test before it is reported as it was.
 - A `retest` that's refused changes no file.
+- A `record` that succeeds leaves a full receipt that survives a power loss, even with no captures and
+  under the same faults. Renewing one is also tried on a store that the second release saved.
 - Commands can run at the same time, and a board can be diagnosed while it's being recorded.
 - Different netlists get different fingerprints (SHA-256), and each command refuses a board or a
   netlist that doesn't match. Captures that the first release saved have none, so they can't be

@@ -1,4 +1,4 @@
-// What a repair changed, going by each test's first captures.
+// What a repair changed, going by each test's first captures and conflicts.
 pub module
 
 import ./boards { Board }
