@@ -51,7 +51,7 @@ const unreadable_netlist = "the store's netlist file is damaged, or faultlog did
 test "a changed byte in the saved netlist is reported" (position: u8, bit: u8) with scenarios {
   with_tool(() => {
     _ = run_command("load s nets")
-    var saved = scenarios.read_file_bytes("s/netlist") else panic("it was loaded")
+    var saved = contents_of("s/netlist")
     saved[Int(position) % saved.size] ^= 1 << (bit % 8)
     scenarios.write_file("s/netlist", saved)
     expect run_command("load s nets") == refusal(unreadable_netlist)
@@ -88,9 +88,10 @@ test "of two netlists that are loaded at once, one is refused" with scenarios {
   with_tool(() => check_concurrent("load s nets", "load s", second_input: "X 01\n"))
 }
 
-fn with_store(scene: fn()) {
+// Runs the scene once the store `s` has been made.
+fn with_store(netlist: Str = codes, scene: fn()) {
   with_tool(() => {
-    expect run_command("load s nets").exit_code == 0
+    expect run_command("load s", input: netlist).exit_code == 0
     scene()
   })
 }
@@ -178,8 +179,7 @@ test "every board is reported, in order of name" with scenarios {
 const named_codes = "CLK 0110\nRESET 0011\nD0 0010\nD1 1100\n"
 
 test "a half-captured board names the shorts with nets that weren't captured" with scenarios {
-  with_tool(() => {
-    expect run_command("load s", input: named_codes).exit_code == 0
+  with_store(netlist: named_codes, () => {
     record_board("SN2", "CLK 0010\nD0 0010\n")
     record_board("SN3", "D1 0000\n")
     record_board("SN4", "D1 0100\n")
@@ -228,6 +228,8 @@ test "a reader that goes away ends the tool with 141" with scenarios {
 data ModelNet { name: Text, code: Text, capture: Text? }
 data ModelFault { kind: Text, nets: List<Text>, reads: Text, note: Text = "" }
 
+fn good_net(name: Str, code: Str) -> ModelNet { ModelNet { name, code, capture: code } }
+
 fn and_of(a: Str, b: Str) -> Text {
   List.filled_by(a.size, at => if a[at] == '1' and b[at] == '1' { "1" } else { "0" }).join("")
 }
@@ -275,7 +277,7 @@ fn model_summary(misread: Int, has_conflict: Bool, captured: Int, total: Int) ->
 }
 
 fn model_report(name: Str, nets: [ModelNet], conflicts: [Text] = []) -> CommandResult {
-  misread = nets.filter(net => net.capture is not none and net.capture != net.code)
+  misread = nets.filter(net => net.has_misread())
   captured = nets.count(net => net.capture is not none)
   summary = model_summary(misread.size, not conflicts.is_empty(), captured, nets.size)
   var details = misread.map(net => "  {net.name} read {net.capture else ""}, expected {net.code}")
@@ -350,10 +352,7 @@ test "the report matches a plain model" (
   stretch: Stretch,
   harms: List<Harm>,
 ) with scenarios {
-  var nets = Set.of(wanted_codes).keys().map(code => {
-    ModelNet { name: "N{code}", code: stretched(code, stretch), capture: stretched(code, stretch) }
-  })
-
+  var nets = Set.of(wanted_codes).keys().map(code => good_net("N{code}", stretched(code, stretch)))
   count = nets.size
   for harm in harms {
     match harm {
@@ -368,15 +367,14 @@ test "the report matches a plain model" (
     }
   }
 
-  captures = nets.filter_map(net => net.capture.map(capture => "{net.name} {capture}\n"))
-  with_tool(() => {
-    _ = run_command("load s", input: nets.map(net => "{net.name} {net.code}\n").join(""))
-    record_board("B1", captures.reversed().join(""))
+  captures = capture_lines(nets)
+  with_store(netlist: code_lines(nets), () => {
+    record_board("B1", capture_lines(nets.reversed()))
     result = run_command("diagnose s B1")
     if captures.is_empty() {
       expect result == refusal("B1 has no captures")
     } else {
-      expect run_command("show s B1").stdout == captures.join("")
+      expect run_command("show s B1").stdout == captures
       expect result == model_report("B1", nets)
       for net in nets {
         expect run_command("diagnose s B1 --net {net.name}")
@@ -388,15 +386,19 @@ test "the report matches a plain model" (
 
 const shorted = "A 0010\nB 0010\nC 0010\nD 1100\n"
 
+fn confirmations(station: HostProcess) -> Size { station.stdout().count("\n") }
+
+// Gives up if the run ends first.
+fn wait_for_confirmations(station: HostProcess, count: Int) {
+  _ = becomes_true(1m, () => confirmations(station) >= count or station.exit_code() is not none)
+}
+
 // Sends each capture as a station does, and waits for it to be confirmed before the next.
 fn stream_board(name: Str, captures: Str) -> HostProcess {
   station = start_command("record s {name}")
   for sent, line in captures.lines() {
     station.type_text("{line}\n")
-    _ = becomes_true(
-      1m,
-      () => station.stdout().count("\n") > sent or station.exit_code() is not none,
-    )
+    wait_for_confirmations(station, sent + 1)
   }
 
   station
@@ -426,7 +428,7 @@ test "whatever fails, no confirmed capture is lost and no report changes" with s
       station = stream_board("B1", shorted)
       station.close_input()
       _ = station.wait_for_exit(10m)
-      station.stdout().count("\n")
+      confirmations(station)
     })
 
     before = run_command("diagnose s")
@@ -454,10 +456,7 @@ fn faulty_nets(seed: Int, size: Int, vectors: Int) -> List<ModelNet> {
   }
 
   patterns = drawn.keys().reversed()
-  var nets = List.filled_by(patterns.size, at => {
-    ModelNet { name: "NET_{at}", code: patterns[at], capture: patterns[at] }
-  })
-
+  var nets = List.filled_by(patterns.size, at => good_net("NET_{at}", patterns[at]))
   partner = nets.size * 2 / 3
   reads = and_of(nets[0].code, nets[partner].code)
   nets[0].capture = reads
@@ -466,10 +465,7 @@ fn faulty_nets(seed: Int, size: Int, vectors: Int) -> List<ModelNet> {
   nets
 }
 
-fn load_nets(nets: [ModelNet]) {
-  netlist = nets.map(net => "{net.name} {net.code}\n").join("")
-  expect run_command("load s", input: netlist).exit_code == 0
-}
+fn code_lines(nets: [ModelNet]) -> Text { nets.map(net => "{net.name} {net.code}\n").join("") }
 
 fn capture_lines(nets: [ModelNet]) -> Text {
   nets.filter_map(net => net.capture.map(capture => "{net.name} {capture}\n")).join("")
@@ -477,12 +473,9 @@ fn capture_lines(nets: [ModelNet]) -> Text {
 
 // Sends the captures together, and waits until they're confirmed or the run ends.
 fn send_batch(station: HostProcess, nets: [ModelNet]) {
-  wanted = station.stdout().count("\n") + nets.size
+  wanted = confirmations(station) + nets.size
   station.type_text(capture_lines(nets))
-  _ = becomes_true(
-    1m,
-    () => station.stdout().count("\n") >= wanted or station.exit_code() is not none,
-  )
+  wait_for_confirmations(station, wanted)
 }
 
 type Vectors = Int where 1 <= it <= 128
@@ -492,23 +485,24 @@ type Sendings = List<Sending> where 1 <= it.size <= 6
 
 fn check_power_losses(seed: Int, vectors: Int, sendings: [Sending]) {
   nets = faulty_nets(seed, 40, vectors)
-  load_nets(nets)
-  var station = start_command("record s B1"), sent = 0
-  for sending in sendings {
-    // Each batch begins by repeating the last capture.
-    from = max(sent - 1, 0)
-    sent = min(sent + sending.size, nets.size)
-    send_batch(station, nets[from..sent])
-    if sending.loses_power { scenarios.power_loss() }
+  with_store(netlist: code_lines(nets), () => {
+    var station = start_command("record s B1"), sent = 0
+    for sending in sendings {
+      // Each batch begins by repeating the last capture.
+      from = max(sent - 1, 0)
+      sent = min(sent + sending.size, nets.size)
+      send_batch(station, nets[from..sent])
+      if sending.loses_power { scenarios.power_loss() }
 
-    so_far = nets[..sent] + nets[sent..].map(net => ModelNet { ..net, capture: none })
-    expect run_command("show s B1") == CommandResult { stdout: capture_lines(so_far) }
-    expect run_command("diagnose s") == model_report("B1", so_far)
-    if sending.loses_power { station = start_command("record s B1") }
-  }
+      so_far = nets[..sent] + nets[sent..].map(net => ModelNet { ..net, capture: none })
+      expect run_command("show s B1") == CommandResult { stdout: capture_lines(so_far) }
+      expect run_command("diagnose s") == model_report("B1", so_far)
+      if sending.loses_power { station = start_command("record s B1") }
+    }
 
-  station.close_input()
-  expect station.wait_for_exit(1m) == 0
+    station.close_input()
+    expect station.wait_for_exit(1m) == 0
+  })
 }
 
 test "through any power losses, the board is what was sent" (
@@ -516,12 +510,12 @@ test "through any power losses, the board is what was sent" (
   vectors: Vectors,
   sendings: Sendings,
 ) with scenarios {
-  with_tool(() => check_power_losses(seed, vectors, sendings))
+  check_power_losses(seed, vectors, sendings)
 }
 
 test "a power loss keeps patterns that fill one word or two, or just cross over" with scenarios {
   sendings = List.filled(4, Sending { size: 10, loses_power: true })
-  with_tool(() => check_power_losses(1, each(1, 63, 64, 65, 127, 128), sendings))
+  check_power_losses(1, each(1, 63, 64, 65, 127, 128), sendings)
 }
 
 // Each batch takes more than a block of the disk, so a power loss can keep just a part of one.
@@ -529,14 +523,13 @@ test "whatever fails, a board of 128 vectors keeps its confirmed captures" with 
   set_time_limit(120s)
   nets = faulty_nets(1, 320, 128)
   captures = capture_lines(nets)
-  with_tool(() => {
-    load_nets(nets)
+  with_store(netlist: code_lines(nets), () => {
     confirmed = simulate(() => {
       station = start_command("record s B1")
       for batch in nets.chunks(160) { send_batch(station, batch) }
       station.close_input()
       _ = station.wait_for_exit(10m)
-      station.stdout().count("\n")
+      confirmations(station)
     })
 
     before = run_command("diagnose s")
@@ -555,8 +548,7 @@ test "whatever fails, a board of 128 vectors keeps its confirmed captures" with 
 // This log outgrows the space that's set aside for it, and is copied by each recovery.
 test "a board of thousands of nets survives repeated power losses" with scenarios {
   nets = faulty_nets(2, 4000, 128)
-  with_tool(() => {
-    load_nets(nets)
+  with_store(netlist: code_lines(nets), () => {
     for sent in 1000..=4000 by 1000 {
       send_batch(start_command("record s B1"), nets[sent - 1000..sent])
       before = run_command("diagnose s")
@@ -628,7 +620,7 @@ type Damage = flip(position: u16, bit: u8) | cut(position: u16) | remove
 // B1's records have to end with D's capture. What follows them is padding.
 fn damage_records(damage: Damage) {
   path = "s/boards/B1/captures.0"
-  var log = scenarios.read_file_bytes(path) else panic("it was recorded")
+  var log = contents_of(path)
   records_size = log.find_last('D') else panic("D was captured")
   match damage {
     :flip(position, bit) => log[Int(position) % records_size] ^= 1 << (bit % 8)
@@ -647,17 +639,17 @@ test "a damaged log is reported, and spares the other boards" (damage: Damage) w
 
     damage_records(damage)
     expect run_command("diagnose s")
-      == CommandResult { ..refusal("B1: the board's captures are damaged"), stdout: "B2: pass\n" }
+      == CommandResult { ..damaged_board("B1"), stdout: "B2: pass\n" }
 
     retry = run_command("record s B1", input: shorted)
-    expect retry.exit_code == 2 and retry.stderr.ends_with("the board's captures are damaged\n")
+    expect retry.exit_code == 2 and retry.stderr.ends_with("{damaged}\n")
   })
 }
 
 type FileDamage = spared | emptied | shortened | zeroed | removed
 
 fn damage_file(path: Str, damage: FileDamage) {
-  contents = scenarios.read_file_bytes(path) else panic("there's no such file")
+  contents = contents_of(path)
   unpadded_size = (contents.find_last_where(byte => byte != 0) else 0) + 1
   match damage {
     :spared => {}
@@ -679,19 +671,22 @@ const open_d = "A 0110\nB 0011\nC 0010\nD 1111\n"
 
 const no_boards = "0 boards: 0 pass, 0 pass after failing, 0 fail, 0 incomplete\n"
 
+const damaged = "the board's captures are damaged"
+
+// A command that can report on several boards says which one is damaged.
+fn damaged_board(name: Str) -> CommandResult { refusal("{name}: {damaged}") }
+
 fn expect_damaged(name: Str) {
-  message = "the board's captures are damaged"
-  expect run_command("diagnose s") == refusal("{name}: {message}")
-  expect run_command("history s {name}") == refusal("{name}: {message}")
-  expect run_command("summary s")
-    == CommandResult { ..refusal("{name}: {message}"), stdout: no_boards }
-  expect run_command("show s {name}") == refusal(message)
-  expect run_command("show s {name} --test 1") == refusal(message)
-  expect run_command("retest s {name}") == refusal(message)
+  expect run_command("diagnose s") == damaged_board(name)
+  expect run_command("history s {name}") == damaged_board(name)
+  expect run_command("summary s") == CommandResult { ..damaged_board(name), stdout: no_boards }
+  expect run_command("show s {name}") == refusal(damaged)
+  expect run_command("show s {name} --test 1") == refusal(damaged)
+  expect run_command("retest s {name}") == refusal(damaged)
 
   retry = run_command("record s {name}", input: codes)
-  expect retry.exit_code == 2 and retry.stdout == "" and retry.stderr.ends_with("{message}\n")
-  expect run_command("diagnose s") == refusal("{name}: {message}")
+  expect retry.exit_code == 2 and retry.stdout == "" and retry.stderr.ends_with("{damaged}\n")
+  expect run_command("diagnose s") == damaged_board(name)
 }
 
 test "damage to any mix of a log's files is reported, unless it spares every capture"
@@ -760,7 +755,7 @@ test "a confirmed capture that's damaged after a power loss is reported" with sc
     expect stream_board("B1", open_d).stdout().ends_with("saved D\n")
     scenarios.power_loss()
 
-    var log = scenarios.read_file_bytes(log_files[0]) else panic("it was recorded")
+    var log = contents_of(log_files[0])
     log[log.find_last('D') else panic("D was captured")] ^= 1
     scenarios.write_file(log_files[0], log)
     expect_damaged("B1")
@@ -793,7 +788,7 @@ test "damage to any confirmed capture is reported, however its run stopped" (
 test "a board whose folder is gone is reported" with scenarios {
   with_store(() => {
     record_board("B1", open_d)
-    scenarios.main_host().run_function(() => io.remove_tree(each("s/boards/B1", "s/boards")))
+    remove_folder(each("s/boards/B1", "s/boards"))
     expect_damaged("B1")
   })
 }
@@ -808,7 +803,7 @@ test "a bad board doesn't pass on a good board's log" with scenarios {
     record_board("B1", open_d)
     record_board("B2", codes)
     copy_log("B2", "B1")
-    expect run_command("diagnose s B1") == refusal("B1: the board's captures are damaged")
+    expect run_command("diagnose s B1") == damaged_board("B1")
   })
 }
 
@@ -843,7 +838,7 @@ test "whatever log is put in a board's folder, the board keeps its captures or i
       == if other_lines.starts_with(own_lines) {
         CommandResult { stdout: other_lines }
       } else {
-        refusal("the board's captures are damaged")
+        refusal(damaged)
       }
   })
 }
@@ -851,11 +846,7 @@ test "whatever log is put in a board's folder, the board keeps its captures or i
 test "a board that's moved along with its receipt is still read" with scenarios {
   with_store(() => {
     record_board("B1", open_d)
-    scenarios.main_host().run_function(() => {
-      io.rename("s/boards/B1", "s/boards/B2")
-      io.rename("s/receipts/B1", "s/receipts/B2")
-    })
-
+    move_board("B1", "B2")
     expect run_command("show s B2") == CommandResult { stdout: open_d }
   })
 }
@@ -943,15 +934,16 @@ const other_netlists: List<Text> = [
   "A 00110\nB 00011\nC 00010\nD 01100\n",
 ]
 
-fn copy_file(from: Str, to: Str) {
-  scenarios.write_file(to, scenarios.read_file_bytes(from) else panic("there's no such file"))
+fn contents_of(path: Str) -> List<u8> {
+  scenarios.read_file_bytes(path) else panic("there's no such file")
 }
+
+fn copy_file(from: Str, to: Str) { scenarios.write_file(to, contents_of(from)) }
 
 test "a board is never read or recorded against another netlist" with scenarios {
   with_store(() => {
     record_board("B1", "A 0100\n")
-    expect run_command("load other", input: each(other_netlists)).exit_code == 0
-    copy_file("other/netlist", "s/netlist")
+    replace_netlist(each(other_netlists))
 
     message = "the board was recorded against a different netlist"
     expect run_command("diagnose s") == refusal("B1: {message}")
@@ -1003,7 +995,7 @@ test "a receipt with only a number is still checked, and gains a checksum" with 
     if is_sent_again { record_board("B1", "A 0010\n") }
     record_board("B2", if is_sent_again { "A 0110\nB 0011\n" } else { "A 0010\n" })
     copy_log("B2", "B1")
-    expect run_command("show s B1") == refusal("the board's captures are damaged")
+    expect run_command("show s B1") == refusal(damaged)
   })
 }
 
@@ -1054,8 +1046,7 @@ test "a lost netlist isn't taken on trust if no board can vouch for it" with sce
     expect result.exit_code == 2 and result.stderr.contains("no board shows which netlist")
 
     // That message's advice works, and then one new board is enough to vouch for the netlist.
-    _ = run_command("load other nets")
-    copy_file("other/netlist", "s/netlist")
+    replace_netlist(codes)
     record_board("B2", codes)
     scenarios.remove_file("s/netlist")
     expect run_command("load s nets").exit_code == 0
@@ -1071,15 +1062,15 @@ test "a first-release board whose files are all emptied is reported" with scenar
 }
 
 test "a board that passed and then misread fails, and keeps its first captures" with scenarios {
-  with_tool(() => {
-    expect run_command("load s", input: named_codes).exit_code == 0
+  with_store(netlist: named_codes, () => {
     record_board("SN1", named_codes)
     message = "RESET was already captured as 0011. Use `faultlog retest` to start a new test"
     expect run_command("record s SN1", input: "CLK 0110\nRESET 1111\nD0 1111\n")
       == CommandResult { ..refusal(message), stdout: "saved CLK\n" }
 
-    retest = run_command("record s SN3", input: "D1 0000\nD1 1100\nCLK 0110\n")
-    expect retest.exit_code == 2 and retest.stdout == "saved D1\n" and retest.stderr.contains("D1")
+    conflicting = run_command("record s SN3", input: "D1 0000\nD1 1100\nCLK 0110\n")
+    expect conflicting.exit_code == 2 and conflicting.stdout == "saved D1\n"
+    expect conflicting.stderr.contains("D1")
 
     expect run_command("show s SN1") == CommandResult { stdout: named_codes }
     report = """
@@ -1123,18 +1114,18 @@ fn draw_line(edit rng: random.Rng) -> Text {
 }
 
 // Returns what `record` should print, which stops at the first line that it refuses.
-fn model_record(edit nets: List<ModelNet>, edit conflicts: List<Text>, lines: [Text]) -> Text {
+fn ModelTest.record(edit self, lines: [Text]) -> Text {
   var confirmed = ""
   for line in lines {
     (name, some(bits)) = line.cut(' ') else break
-    at = nets.find_where(net => net.name == name) else break
+    at = @nets.find_where(net => net.name == name) else break
     if bits.size != 4 or bits.has('x') { break }
-    if nets[at].capture is some(first) and first != bits {
-      conflicts.push_unique("  conflict: {name} later read {bits}")
+    if @nets[at].capture is some(first) and first != bits {
+      @conflicts.push_unique("  conflict: {name} later read {bits}")
       break
     }
 
-    nets[at].capture = bits
+    @nets[at].capture = bits
     confirmed.add("saved {name}\n")
   }
 
@@ -1144,21 +1135,18 @@ fn model_record(edit nets: List<ModelNet>, edit conflicts: List<Text>, lines: [T
 test "whatever is sent under one name, the report has each reading that differed" (seed: u16)
     with scenarios {
   with_store(() => {
-    var rng = random.new(seed), conflicts = List<Text>()
-    var nets =
-      codes.lines().map(line => { ModelNet { name: line[..1], code: line[2..], capture: none } })
-
+    var rng = random.new(seed), model = blank_model_test()
     first_lines: List<Text> = codes.lines()[..each(1, 4)].map(line => line)
     for run in 0..20 {
       lines = if run == 0 { first_lines } else { List.filled_by(3, _ => draw_line(edit rng)) }
-      confirmed = model_record(edit nets, edit conflicts, lines)
+      confirmed = model.record(lines)
       result = run_command("record s B1", input: lines.map(line => "{line}\n").join(""))
       expect result.stdout == confirmed
       expect result.exit_code == if confirmed.count("\n") == lines.size { 0 } else { 2 }
 
       if rng.below(3) == 0 { scenarios.power_loss() }
-      expect run_command("show s B1") == CommandResult { stdout: capture_lines(nets) }
-      expect run_command("diagnose s") == model_report("B1", nets, conflicts)
+      expect run_command("show s B1") == CommandResult { stdout: capture_lines(model.nets) }
+      expect run_command("diagnose s") == model_report("B1", model.nets, model.conflicts)
     }
   })
 }
@@ -1175,8 +1163,8 @@ test "whatever fails, a board never passes once a reading was said to differ" wi
     // The station may send the reading again, and be told only then.
     is_sent_again = each(false, true)
     if is_sent_again {
-      retest = run_command("record s B1", input: "{codes}D 1111\n")
-      expect retest.stderr.contains("already captured")
+      sent_again = run_command("record s B1", input: "{codes}D 1111\n")
+      expect sent_again.stderr.contains("already captured")
     }
 
     scenarios.power_loss()
@@ -1206,21 +1194,32 @@ test "a board doesn't pass on its own log from before a reading differed" with s
     copy_log("B1", "backup")
     expect run_command("record s B1", input: "D 1111\n").exit_code == 2
     copy_log("backup", "B1")
-    expect run_command("diagnose s B1") == refusal("B1: the board's captures are damaged")
+    expect run_command("diagnose s B1") == damaged_board("B1")
   })
 }
 
 // Leaves a board as an earlier release did, which would start one of any name.
 fn record_old_board(name: Str, captures: Str) {
   record_board("renamed", captures)
+  move_board("renamed", name)
+}
+
+fn remove_folder(path: Path) {
+  scenarios.main_host().run_function(() => io.remove_tree(path))
+}
+
+// Moves a board's log along with its receipt.
+fn move_board(from: Str, to: Str) {
   scenarios.main_host().run_function(() => {
-    io.rename("s/boards/renamed", "s/boards/{name}")
-    io.rename("s/receipts/renamed", "s/receipts/{name}")
+    io.rename("s/boards/{from}", "s/boards/{to}")
+    io.rename("s/receipts/{from}", "s/receipts/{to}")
   })
 }
 
-fn lose_folder(name: Str) {
-  scenarios.main_host().run_function(() => io.remove_tree("s/boards/{name}"))
+// Puts another netlist's file in the store, behind the program's back.
+fn replace_netlist(netlist: Str) {
+  expect run_command("load other", input: netlist).exit_code == 0
+  copy_file("other/netlist", "s/netlist")
 }
 
 const like_a_save = ".x.0123456789abcdef.saving~"
@@ -1237,7 +1236,7 @@ test "a stray .DS_Store isn't a damaged board" with scenarios {
 test "a lost board is reported, though it's named like an unfinished save" with scenarios {
   with_store(() => {
     record_old_board(like_a_save, open_d)
-    lose_folder(like_a_save)
+    remove_folder("s/boards/{like_a_save}")
     expect_damaged(like_a_save)
   })
 }
@@ -1303,7 +1302,7 @@ test "whatever dot name a board already has, it works, and its loss is reported"
     loss = each(Loss.all)
     match loss {
       :nothing => {}
-      :folder => lose_folder(name)
+      :folder => remove_folder("s/boards/{name}")
       :receipt => scenarios.remove_file("s/receipts/{name}")
       :soundness_of_receipt => damage_file("s/receipts/{name}", :shortened)
     }
@@ -1324,11 +1323,9 @@ test "a lost board isn't taken for another board's unfinished save" with scenari
     record_board(other, captures)
     before = run_command("diagnose s")
     record_old_board(like_a_save, open_d)
-    lose_folder(like_a_save)
-    expect run_command("diagnose s") == CommandResult {
-      ..refusal("{like_a_save}: the board's captures are damaged"),
-      stdout: before.stdout,
-    }
+    remove_folder("s/boards/{like_a_save}")
+    expect run_command("diagnose s")
+      == CommandResult { ..damaged_board(like_a_save), stdout: before.stdout }
   })
 }
 
@@ -1480,8 +1477,8 @@ fn store_contents() -> List<(Text, List<u8>?)> {
 table Unfit      | message: Str {
   never_recorded | "B1 has no captures"
   sent_nothing   | "B1 has no captures"
-  cut_short      | "the board's captures are damaged"
-  lost           | "the board's captures are damaged"
+  cut_short      | damaged
+  lost           | damaged
   other_netlist  | "the board was recorded against a different netlist"
   being_recorded | "another run is recording this board"
 }
@@ -1497,11 +1494,8 @@ test "a retest that's refused changes no file" with scenarios {
       :never_recorded | :being_recorded => {}
       :sent_nothing => record_board("B1", "")
       :cut_short => damage_file(log_files[0], :shortened)
-      :lost => lose_folder("B1")
-      :other_netlist => {
-        _ = run_command("load other", input: other_netlists[0])
-        copy_file("other/netlist", "s/netlist")
-      }
+      :lost => remove_folder("s/boards/B1")
+      :other_netlist => replace_netlist(other_netlists[0])
     }
 
     before = store_contents()
@@ -1541,7 +1535,7 @@ test "whatever fails, a retest that was said to start isn't lost without a repor
 
     scenarios.power_loss()
     copy_log("backup", "B1")
-    expect run_command("diagnose s B1") == refusal("B1: the board's captures are damaged")
+    expect run_command("diagnose s B1") == damaged_board("B1")
   })
 }
 
@@ -1555,7 +1549,7 @@ test "whatever fails, a capture that's confirmed when it's sent again is in the 
 
     scenarios.power_loss()
     copy_log("backup", "B1")
-    expect run_command("diagnose s B1") == refusal("B1: the board's captures are damaged")
+    expect run_command("diagnose s B1") == damaged_board("B1")
   })
 }
 
@@ -1584,11 +1578,11 @@ test "an empty test whose start is cut off is reported, if the receipt or the lo
     with scenarios {
   with_store(() => {
     record_board("B1", codes)
-    first_test = scenarios.read_file_bytes(log_files[0]) else panic("it was recorded")
+    first_test = contents_of(log_files[0])
     retest_board("B1")
     scenarios.write_file(log_files[0], first_test)
     scenarios.remove_file(each("s/receipts/B1", log_files[2]))
-    expect run_command("diagnose s") == refusal("B1: the board's captures are damaged")
+    expect run_command("diagnose s") == damaged_board("B1")
     expect_damaged("B1")
   })
 }
@@ -1733,10 +1727,8 @@ test "a summary goes by each board's latest test, and puts the worst net first" 
 
     record_tests("damaged", ["B 1111\nD 1111\n", codes])
     damage_file("s/boards/damaged/captures.0", :shortened)
-    expect run_command("summary s") == CommandResult {
-      ..refusal("damaged: the board's captures are damaged"),
-      stdout: "{report}\n",
-    }
+    expect run_command("summary s")
+      == CommandResult { ..damaged_board("damaged"), stdout: "{report}\n" }
   })
 }
 
@@ -1826,7 +1818,7 @@ fn check_model_retest(edit board: ModelBoard) {
 fn check_model_record(edit board: ModelBoard, lines: [Text]) {
   edit latest = board.tests[board.tests.size - 1]
   expect run_command("record s {board.name}", input: lines.join("\n")).stdout
-    == model_record(edit latest.nets, edit latest.conflicts, lines)
+    == latest.record(lines)
 }
 
 fn check_model_reports(all_boards: [ModelBoard]) {
@@ -1940,7 +1932,7 @@ test "--net still reports a board that can't be read, unless the net is unknown"
     record_board("B2", open_d)
     damage_file("s/boards/B1/captures.0", :shortened)
     expect run_command("diagnose s --net D") == CommandResult {
-      ..refusal("B1: the board's captures are damaged"),
+      ..damaged_board("B1"),
       stdout: "B2: fail, 1 net misread\n  D read 1111, expected 1100\n  suspect: open D\n",
     }
 
@@ -1950,9 +1942,8 @@ test "--net still reports a board that can't be read, unless the net is unknown"
 }
 
 test "--net takes any net's name, even one that looks like an option" with scenarios {
-  with_tool(() => {
-    net = each("-VCC", "--net", "--help", "-h", "--", "-", "#RESET", "A=B", "/bus/D0", "Ω")
-    expect run_command("load s", input: "{net} 01\n").exit_code == 0
+  net = each("-VCC", "--net", "--help", "-h", "--", "-", "#RESET", "A=B", "/bus/D0", "Ω")
+  with_store(netlist: "{net} 01\n", () => {
     record_board("B1", "{net} 11\n")
     expected = CommandResult {
       exit_code: 1,
@@ -1984,17 +1975,10 @@ test "only diagnose takes --net, and it needs a name" with scenarios {
 
 const two_codes = "CLK 0110\nD1 1100\n"
 
-fn with_two_nets(scene: fn()) {
-  with_tool(() => {
-    expect run_command("load s", input: two_codes).exit_code == 0
-    scene()
-  })
-}
-
 const hidden_line = "a comment can't go on after a carriage return, so end lines with LF or CRLF"
 
 test "record refuses captures that a carriage return would hide in a comment" with scenarios {
-  with_two_nets(() => {
+  with_store(netlist: two_codes, () => {
     record_board("B1", two_codes)
     expect run_command("record s B1", input: "# again\rCLK 0110\rD1 1111\r")
       == refusal("line 1: {hidden_line}")
@@ -2010,14 +1994,14 @@ test "load refuses a net that a carriage return would hide in a comment" with sc
 }
 
 test "record with no captures makes a removed receipt again" with scenarios {
-  with_two_nets(() => {
+  with_store(netlist: two_codes, () => {
     record_board("GOOD", two_codes)
     record_board("BAD", "CLK 0110\nD1 1111\n")
     scenarios.remove_file("s/receipts/BAD")
     expect run_command("record s BAD", input: each("", "# Nothing more\n")) == CommandResult {}
 
     copy_log("GOOD", "BAD")
-    expect run_command("diagnose s BAD") == refusal("BAD: the board's captures are damaged")
+    expect run_command("diagnose s BAD") == damaged_board("BAD")
   })
 }
 
@@ -2041,7 +2025,7 @@ test "whatever became of its receipt, a board has a full one once record succeed
     weakening = each(Weakening.all)
     match weakening {
       :removed => scenarios.remove_file("s/receipts/B1")
-      :folder_removed => scenarios.main_host().run_function(() => io.remove_tree("s/receipts"))
+      :folder_removed => remove_folder("s/receipts")
       :out_of_date => copy_file("old_receipt", "s/receipts/B1")
       :removed_during_run => {}
     }
@@ -2058,7 +2042,7 @@ test "whatever became of its receipt, a board has a full one once record succeed
     expect scenarios.read_file_bytes("s/receipts/B1") == full_receipt
     expect run_command("history s B1") == before
     copy_log("backup", "B1")
-    expect run_command("diagnose s B1") == refusal("B1: the board's captures are damaged")
+    expect run_command("diagnose s B1") == damaged_board("B1")
   })
 }
 
@@ -2069,7 +2053,7 @@ test "whatever fails, record with no captures only succeeds once the receipt is 
     copy_log("B1", "backup")
     record_board("B1", open_d)
     before = run_command("diagnose s")
-    scenarios.main_host().run_function(() => io.remove_tree("s/receipts"))
+    remove_folder("s/receipts")
 
     has_succeeded = simulate(() => run_command("record s B1").exit_code == 0)
     if not has_succeeded { record_board("B1", "") }
@@ -2077,7 +2061,7 @@ test "whatever fails, record with no captures only succeeds once the receipt is 
     scenarios.power_loss()
     expect run_command("diagnose s") == before
     copy_log("backup", "B1")
-    expect run_command("diagnose s B1") == refusal("B1: the board's captures are damaged")
+    expect run_command("diagnose s B1") == damaged_board("B1")
   })
 }
 
@@ -2095,7 +2079,7 @@ test "whatever failed before it, record with no captures guards all that the boa
     copy_log("backup", "B1")
     expect kept == CommandResult { stdout: "A 0110\n" }
       or kept == CommandResult { stdout: "A 0110\nB 1111\n" }
-        and run_command("show s B1") == refusal("the board's captures are damaged")
+        and run_command("show s B1") == refusal(damaged)
   })
 }
 
@@ -2149,7 +2133,7 @@ test "once its receipt is renewed, a second-release board can't be replaced or c
   with_second_release_store(() => {
     name = each("BAD", "KILLED")
     path = "s/boards/{name}/captures.0"
-    log = scenarios.read_file_bytes(path) else panic("it was recorded")
+    log = contents_of(path)
     renewal = each(Renewal.all)
     expect run_command("{renewal.command} s {name}", input: renewal.input).exit_code == 0
     scenarios.power_loss()
@@ -2163,15 +2147,14 @@ test "once its receipt is renewed, a second-release board can't be replaced or c
       scenarios.remove_file("s/boards/{name}/captures.end")
     }
 
-    expect run_command("diagnose s {name}") == refusal("{name}: the board's captures are damaged")
+    expect run_command("diagnose s {name}") == damaged_board(name)
   })
 }
 
 const crossed_codes = "A 1100\nB 0011\nC 1010\nD 0101\n"
 
 test "an ambiguous finding says so if no one of its suspects is enough" with scenarios {
-  with_tool(() => {
-    expect run_command("load s", input: crossed_codes).exit_code == 0
+  with_store(netlist: crossed_codes, () => {
     record_board("X", "A 0000\nB 0000\nC 0000\nD 0000\n")
     finding = """
         ambiguous: 2 suspects would each read 0000 (none is enough alone)
@@ -2189,10 +2172,7 @@ test "whatever nets are bridged, the report says whether one repair could do" (
   bridged: [Slot; 4],
   other: Slot,
 ) with scenarios {
-  var nets = List.filled_by(7, code => {
-    ModelNet { name: "N{code}", code: stretched(code, 1), capture: stretched(code, 1) }
-  })
-
+  var nets = List.filled_by(7, code => good_net("N{code}", stretched(code, 1)))
   var reads = "111"
   joined = bridged[..each(2, 3, 4)]
   for at in joined { reads = and_of(reads, nets[at].code) }
@@ -2200,15 +2180,14 @@ test "whatever nets are bridged, the report says whether one repair could do" (
 
   readings: List<Text?> = [nets[other].capture, reads, "111", none]
   nets[other].capture = each(readings)
-  with_tool(() => {
-    load_nets(nets)
+  with_store(netlist: code_lines(nets), () => {
     record_board("B1", capture_lines(nets))
     expect run_command("diagnose s") == model_report("B1", nets)
   })
 }
 
 test "history clears a net that conflicted only in the test that really clears it" with scenarios {
-  with_two_nets(() => {
+  with_store(netlist: two_codes, () => {
     record_tests("B1", ["CLK 0110\nD1 1111\n", "{two_codes}D1 1111\n", two_codes])
     report = """
       B1: fail, 1 net misread (test 1)
