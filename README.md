@@ -304,5 +304,5 @@ still finds every suspect, so it takes as much memory, even for a board that it 
 src/decode has the netlist, a board's tests, the diagnosis and the lot's counts, and can't touch a
 file. src/storage has the store's files: `netlist`, and for each board a write-ahead log in
 `boards/NAME` and a receipt for its records in `receipts/NAME`. src/command has the subcommands and
-their text. src/first_release, src/second_release and src/before_retests have stores that earlier
-releases saved, for the tests.
+their text. src/tests/support/old_stores has stores that earlier releases
+saved, for the tests.

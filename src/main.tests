@@ -6,10 +6,11 @@ import server/scenarios {
   CommandResult, HostProcess, becomes_true, check_all_or_nothing, check_concurrent, run_command,
   start_command,
 }
+import ./tests/support/old_stores { Release, with_old_store }
 
 const codes = "A 0110\nB 0011\nC 0010\nD 1100\n"
 
-fn with_tool(scene: fn()) {
+pub fn with_tool(scene: fn()) {
   scenarios.run(main, autostart: false, files: [("nets", codes)], scene)
 }
 
@@ -953,24 +954,8 @@ test "a board is never read or recorded against another netlist" with scenarios 
   })
 }
 
-// The first release saved these, for `codes` and a board on which A and B read 0010.
-const first_release = embed "first_release/"
-
-fn with_first_release_store(scene: fn()) {
-  with_tool(() => {
-    for (name, contents) in first_release {
-      scenarios.write_file(
-        if name == "netlist" { "s/netlist" } else { "s/boards/B1/{name}" },
-        contents,
-      )
-    }
-
-    scene()
-  })
-}
-
 test "a store from the first release is still read and added to" with scenarios {
-  with_first_release_store(() => {
+  with_old_store(:first_release, () => {
     expect run_command("show s B1") == CommandResult { stdout: "A 0010\nB 0010\n" }
     record_board("B1", shorted)
     expect run_command("show s B1") == CommandResult { stdout: shorted }
@@ -978,7 +963,7 @@ test "a store from the first release is still read and added to" with scenarios 
 }
 
 test "a board from the first release keeps a reading that differs" with scenarios {
-  with_first_release_store(() => {
+  with_old_store(:first_release, () => {
     expect run_command("record s B1", input: "A 0110\n").exit_code == 2
     scenarios.power_loss()
     expect run_command("diagnose s").stdout.ends_with("  conflict: A later read 0110\n")
@@ -986,7 +971,7 @@ test "a board from the first release keeps a reading that differs" with scenario
 }
 
 test "a receipt with only a number is still checked, and gains a checksum" with scenarios {
-  with_first_release_store(() => {
+  with_old_store(:first_release, () => {
     // The second release saved this, for two captures.
     scenarios.write_file("s/receipts/B1", [0x81, 0x46, 0x26, 0x02, 0x38, 0x1d, 0x66, 0x2d])
     expect run_command("show s B1") == CommandResult { stdout: "A 0010\nB 0010\n" }
@@ -1037,7 +1022,7 @@ test "a store that has lost its netlist and has no captures takes any" with scen
 }
 
 test "a lost netlist isn't taken on trust if no board can vouch for it" with scenarios {
-  with_first_release_store(() => {
+  with_old_store(:first_release, () => {
     if each(false, true) { scenarios.remove_file("s/boards/B1/captures.0") }
     before = run_command("diagnose s B1")
     scenarios.remove_file("s/netlist")
@@ -1055,7 +1040,7 @@ test "a lost netlist isn't taken on trust if no board can vouch for it" with sce
 }
 
 test "a first-release board whose files are all emptied is reported" with scenarios {
-  with_first_release_store(() => {
+  with_old_store(:first_release, () => {
     for path in log_files { damage_file(path, :emptied) }
     expect_damaged("B1")
   })
@@ -1352,30 +1337,11 @@ test "a new board's name can't begin with a dot, and nothing is made for it" wit
   })
 }
 
-// The last release before retests saved these, for `codes`. The log's padding has been cut short.
-const before_retests = embed "before_retests/"
-
-fn with_store_from_before_retests(scene: fn()) {
-  with_tool(() => {
-    for (name, contents) in before_retests {
-      path: Text = match name {
-        "netlist" => "s/netlist"
-        "receipt" => "s/receipts/B1"
-        else => "s/boards/B1/{name}"
-      }
-
-      scenarios.write_file(path, contents)
-    }
-
-    scene()
-  })
-}
-
 const old_details =
   "  B read 1111, expected 0011\n  suspect: open B\n  conflict: A later read 0010\n"
 
 test "a store from before retests is still read and added to" with scenarios {
-  with_store_from_before_retests(() => {
+  with_old_store(:before_retests, () => {
     expect run_command("diagnose s").stdout
       == "B1: fail, 1 net misread, only 2 of 4 nets captured\n{old_details}"
 
@@ -1447,10 +1413,9 @@ test "SN1.2 is a board of its own, and not SN1's second test" with scenarios {
 }
 
 test "a board from an earlier release can be retested, even under a dot name" with scenarios {
-  scene = each(0..3)
-  if scene == 0 { with_first_release_store(() => check_retest("B1")) }
-  if scene == 1 { with_store_from_before_retests(() => check_retest("B1")) }
-  if scene == 2 {
+  if each(false, true) {
+    with_old_store(each(Release.first_release, :before_retests), () => check_retest("B1"))
+  } else {
     with_store(() => {
       record_old_board(".B1", open_d)
       check_retest(".B1")
@@ -1674,7 +1639,7 @@ test "a board's history has each test's report, and what each repair changed" wi
 }
 
 test "whatever fails in a retest, the earlier test is reported as it was" with scenarios {
-  with_store_from_before_retests(() => {
+  with_old_store(:before_retests, () => {
     first = run_command("history s B1").stdout
     expect first == "B1: fail, 1 net misread, only 2 of 4 nets captured (test 1)\n{old_details}"
     simulate(() => {
@@ -2092,22 +2057,11 @@ test "a board that has never had a capture gets no receipt, and stays unlisted" 
   })
 }
 
-// The second release saved this store for `two_codes`. GOOD read them, and BAD read D1 as 1111. So
-// did KILLED, whose run was killed after `saved D1`. The logs' padding has been cut short.
-const second_release = embed "second_release/"
-
-fn with_second_release_store(scene: fn()) {
-  with_tool(() => {
-    for (name, contents) in second_release { scenarios.write_file("s/{name}", contents) }
-    scene()
-  })
-}
-
 const d1_is_open = "  D1 read 1111, expected 1100\n  suspect: open D1\n"
 
 test "a store from the second release is still read, and renewing its receipts changes no report"
     with scenarios {
-  with_second_release_store(() => {
+  with_old_store(:second_release, () => {
     failure = "fail, 1 net misread\n{d1_is_open}"
     report = CommandResult { exit_code: 1, stdout: "BAD: {failure}GOOD: pass\nKILLED: {failure}" }
     expect run_command("diagnose s") == report
@@ -2130,7 +2084,7 @@ table Renewal | command: Str | input: Str {
 
 test "once its receipt is renewed, a second-release board can't be replaced or cut short"
     with scenarios {
-  with_second_release_store(() => {
+  with_old_store(:second_release, () => {
     name = each("BAD", "KILLED")
     path = "s/boards/{name}/captures.0"
     log = contents_of(path)
