@@ -3,19 +3,24 @@ import file_details
 import io
 import random
 import server/scenarios {
-  CommandResult, HostProcess, becomes_true, check_all_or_nothing, check_concurrent, run_command,
-  start_command,
+  CommandResult, HostProcess, check_all_or_nothing, check_concurrent, run_command, start_command,
+}
+import ./tests/support/inputs {
+  codes, crossed_codes, named_codes, open_d, other_netlists, shorted, two_codes,
 }
 import ./tests/support/old_stores { Release, with_old_store }
-
-const codes = "A 0110\nB 0011\nC 0010\nD 1100\n"
+import ./tests/support/station {
+  confirmations, d_conflicts, empty_test, hidden_line, no_boards, record_board, record_tests,
+  refusal, retest_board, started, stream_board, wait_for_confirmations, with_store,
+}
+import ./tests/support/tampering {
+  Damage, FileDamage, contents_of, copy_file, copy_log, damage_file, damage_records, damaged,
+  damaged_board, expect_damaged, log_files, move_board, record_old_board, remove_folder,
+  replace_netlist,
+}
 
 pub fn with_tool(scene: fn()) {
   scenarios.run(main, autostart: false, files: [("nets", codes)], scene)
-}
-
-fn refusal(message: Str) -> CommandResult {
-  CommandResult { exit_code: 2, stderr: "faultlog: {message}\n" }
 }
 
 test "a store takes one netlist, as often as it's given" with scenarios {
@@ -89,14 +94,6 @@ test "of two netlists that are loaded at once, one is refused" with scenarios {
   with_tool(() => check_concurrent("load s nets", "load s", second_input: "X 01\n"))
 }
 
-// Runs the scene once the store `s` has been made.
-fn with_store(netlist: Str = codes, scene: fn()) {
-  with_tool(() => {
-    expect run_command("load s", input: netlist).exit_code == 0
-    scene()
-  })
-}
-
 test "captures are confirmed, and shown in the netlist's order" with scenarios {
   with_store(() => {
     first = run_command("record s B1", input: "D 1111\n# A comment\nA 0110")
@@ -136,10 +133,6 @@ test "a board needs a store, and a name that stays inside it" with scenarios {
   })
 }
 
-fn record_board(name: Str, captures: Str) {
-  expect run_command("record s {name}", input: captures).exit_code == 0
-}
-
 test "every board is reported, in order of name" with scenarios {
   with_store(() => {
     expect run_command("diagnose s") == CommandResult {}
@@ -176,8 +169,6 @@ test "every board is reported, in order of name" with scenarios {
     expect run_command("diagnose s") == CommandResult { exit_code: 1, stdout: "{report}\n" }
   })
 }
-
-const named_codes = "CLK 0110\nRESET 0011\nD0 0010\nD1 1100\n"
 
 test "a half-captured board names the shorts with nets that weren't captured" with scenarios {
   with_store(netlist: named_codes, () => {
@@ -225,7 +216,6 @@ test "a reader that goes away ends the tool with 141" with scenarios {
   })
 }
 
-// The model below works on the text of the patterns, and calls none of the program's code.
 data ModelNet { name: Text, code: Text, capture: Text? }
 data ModelFault { kind: Text, nets: List<Text>, reads: Text, note: Text = "" }
 
@@ -339,6 +329,7 @@ fn model_about(net: Str, report: CommandResult) -> CommandResult {
 
 // With so few codes and nets, faults often alias each other.
 type Code = Int where 0 <= it <= 6
+
 type Slot = Int where 0 <= it <= 6
 type Stretch = Int where 1 <= it <= 42
 type Harm = short(Slot, Slot) | open(Slot) | reads(Slot, Code) | not_captured(Slot)
@@ -383,26 +374,6 @@ test "the report matches a plain model" (
       }
     }
   })
-}
-
-const shorted = "A 0010\nB 0010\nC 0010\nD 1100\n"
-
-fn confirmations(station: HostProcess) -> Size { station.stdout().count("\n") }
-
-// Gives up if the run ends first.
-fn wait_for_confirmations(station: HostProcess, count: Int) {
-  _ = becomes_true(1m, () => confirmations(station) >= count or station.exit_code() is not none)
-}
-
-// Sends each capture as a station does, and waits for it to be confirmed before the next.
-fn stream_board(name: Str, captures: Str) -> HostProcess {
-  station = start_command("record s {name}")
-  for sent, line in captures.lines() {
-    station.type_text("{line}\n")
-    wait_for_confirmations(station, sent + 1)
-  }
-
-  station
 }
 
 test "a power loss mid-board keeps each confirmed capture, and the report" with scenarios {
@@ -616,22 +587,6 @@ test "a report that's made while a board is recorded isn't taken back by a power
   })
 }
 
-type Damage = flip(position: u16, bit: u8) | cut(position: u16) | remove
-
-// B1's records have to end with D's capture. What follows them is padding.
-fn damage_records(damage: Damage) {
-  path = "s/boards/B1/captures.0"
-  var log = contents_of(path)
-  records_size = log.find_last('D') else panic("D was captured")
-  match damage {
-    :flip(position, bit) => log[Int(position) % records_size] ^= 1 << (bit % 8)
-    :cut(position) => log.truncate(Int(position) % records_size)
-    :remove => {}
-  }
-
-  if damage is :remove { scenarios.remove_file(path) } else { scenarios.write_file(path, log) }
-}
-
 test "a damaged log is reported, and spares the other boards" (damage: Damage) with scenarios {
   with_store(() => {
     record_board("B1", "A 0010\nB 0010\n")
@@ -645,49 +600,6 @@ test "a damaged log is reported, and spares the other boards" (damage: Damage) w
     retry = run_command("record s B1", input: shorted)
     expect retry.exit_code == 2 and retry.stderr.ends_with("{damaged}\n")
   })
-}
-
-type FileDamage = spared | emptied | shortened | zeroed | removed
-
-fn damage_file(path: Str, damage: FileDamage) {
-  contents = contents_of(path)
-  unpadded_size = (contents.find_last_where(byte => byte != 0) else 0) + 1
-  match damage {
-    :spared => {}
-    :emptied => scenarios.write_file(path, "")
-    :shortened => scenarios.write_file(path, contents[..unpadded_size * 2 / 3])
-    :zeroed => scenarios.write_file(path, List.filled(contents.size, u8(0)))
-    :removed => scenarios.remove_file(path)
-  }
-}
-
-const log_files: List<Text> = [
-  "s/boards/B1/captures.0",
-  "s/boards/B1/captures.1",
-  "s/boards/B1/captures.end",
-]
-
-// Only the last capture shows that this board is bad.
-const open_d = "A 0110\nB 0011\nC 0010\nD 1111\n"
-
-const no_boards = "0 boards: 0 pass, 0 pass after failing, 0 fail, 0 incomplete\n"
-
-const damaged = "the board's captures are damaged"
-
-// A command that can report on several boards says which one is damaged.
-fn damaged_board(name: Str) -> CommandResult { refusal("{name}: {damaged}") }
-
-fn expect_damaged(name: Str) {
-  expect run_command("diagnose s") == damaged_board(name)
-  expect run_command("history s {name}") == damaged_board(name)
-  expect run_command("summary s") == CommandResult { ..damaged_board(name), stdout: no_boards }
-  expect run_command("show s {name}") == refusal(damaged)
-  expect run_command("show s {name} --test 1") == refusal(damaged)
-  expect run_command("retest s {name}") == refusal(damaged)
-
-  retry = run_command("record s {name}", input: codes)
-  expect retry.exit_code == 2 and retry.stdout == "" and retry.stderr.ends_with("{damaged}\n")
-  expect run_command("diagnose s") == damaged_board(name)
 }
 
 test "damage to any mix of a log's files is reported, unless it spares every capture"
@@ -794,11 +706,6 @@ test "a board whose folder is gone is reported" with scenarios {
   })
 }
 
-// Puts one board's log in place of another's, as a restore into the wrong folder would.
-fn copy_log(from: Str, to: Str) {
-  for path in log_files { copy_file(path.replace("B1", from), path.replace("B1", to)) }
-}
-
 test "a bad board doesn't pass on a good board's log" with scenarios {
   with_store(() => {
     record_board("B1", open_d)
@@ -808,8 +715,10 @@ test "a bad board doesn't pass on a good board's log" with scenarios {
   })
 }
 
+type Reading = Int where 0 <= it <= 6
+
 // Records a run for each net that was captured, and returns what `show` should print.
-fn record_readings(name: Str, readings: [Code?]) -> Text {
+fn record_readings(name: Str, readings: [Reading?]) -> Text {
   var sent = ""
   for at, reading in readings {
     line = "{"ABCD"[at..=at]} {(reading else continue).to_radix(2, 4)}\n"
@@ -822,12 +731,12 @@ fn record_readings(name: Str, readings: [Code?]) -> Text {
 
 // The other log differs at one net, and may be shorter or longer.
 test "whatever log is put in a board's folder, the board keeps its captures or is reported" (
-  readings: [Code; 4],
-  other_reading: Code?,
+  readings: [Reading; 4],
+  other_reading: Reading?,
 ) with scenarios {
   with_store(() => {
-    own: List<Code?> = readings[..each(1, 3, 4)].map(reading => reading)
-    var other: List<Code?> = readings.map(reading => reading)
+    own: List<Reading?> = readings[..each(1, 3, 4)].map(reading => reading)
+    var other: List<Reading?> = readings.map(reading => reading)
     other[each(0, 3)] = other_reading
 
     own_lines = record_readings("B1", own)
@@ -923,23 +832,6 @@ test "a full disk confirms nothing, and reports can still be read" with scenario
     expect run_command("diagnose s") == CommandResult { stdout: "B1: pass\n" }
   })
 }
-
-// Each differs from `codes` in one way: a code, a name, a net, the order or the number of vectors.
-const other_netlists: List<Text> = [
-  "A 0100\nB 0011\nC 0010\nD 1100\n",
-  "A 0110\nB 0011\nC 0010\nD 1101\n",
-  "A 0110\nB 0011\nC 0010\nE 1100\n",
-  "A 0110\n",
-  "A 0110\nB 0011\nC 0010\nD 1100\nE 0001\n",
-  "B 0011\nA 0110\nC 0010\nD 1100\n",
-  "A 00110\nB 00011\nC 00010\nD 01100\n",
-]
-
-fn contents_of(path: Str) -> List<u8> {
-  scenarios.read_file_bytes(path) else panic("there's no such file")
-}
-
-fn copy_file(from: Str, to: Str) { scenarios.write_file(to, contents_of(from)) }
 
 test "a board is never read or recorded against another netlist" with scenarios {
   with_store(() => {
@@ -1136,8 +1028,6 @@ test "whatever is sent under one name, the report has each reading that differed
   })
 }
 
-const d_conflicts = "B1: fail, readings conflict\n  conflict: D later read 1111\n"
-
 test "whatever fails, a board never passes once a reading was said to differ" with scenarios {
   with_store(() => {
     record_board("B1", each(codes, "A 0110\n"))
@@ -1181,30 +1071,6 @@ test "a board doesn't pass on its own log from before a reading differed" with s
     copy_log("backup", "B1")
     expect run_command("diagnose s B1") == damaged_board("B1")
   })
-}
-
-// Leaves a board as an earlier release did, which would start one of any name.
-fn record_old_board(name: Str, captures: Str) {
-  record_board("renamed", captures)
-  move_board("renamed", name)
-}
-
-fn remove_folder(path: Path) {
-  scenarios.main_host().run_function(() => io.remove_tree(path))
-}
-
-// Moves a board's log along with its receipt.
-fn move_board(from: Str, to: Str) {
-  scenarios.main_host().run_function(() => {
-    io.rename("s/boards/{from}", "s/boards/{to}")
-    io.rename("s/receipts/{from}", "s/receipts/{to}")
-  })
-}
-
-// Puts another netlist's file in the store, behind the program's back.
-fn replace_netlist(netlist: Str) {
-  expect run_command("load other", input: netlist).exit_code == 0
-  copy_file("other/netlist", "s/netlist")
 }
 
 const like_a_save = ".x.0123456789abcdef.saving~"
@@ -1348,19 +1214,6 @@ test "a store from before retests is still read and added to" with scenarios {
     record_board("B1", "C 0010\nD 1100\n")
     expect run_command("diagnose s").stdout == "B1: fail, 1 net misread\n{old_details}"
   })
-}
-
-fn started(name: Str, number: Int) -> CommandResult {
-  CommandResult { stdout: "{name}: test {number} started\n" }
-}
-
-fn retest_board(name: Str) { expect run_command("retest s {name}").exit_code == 0 }
-
-fn empty_test(name: Str, number: Int) -> CommandResult {
-  CommandResult {
-    exit_code: 1,
-    stdout: "{name}: incomplete, 0 of 4 nets captured (test {number})\n",
-  }
 }
 
 test "a retest starts empty whatever the last verdict, and is judged alone" with scenarios {
@@ -1665,14 +1518,6 @@ test "a summary counts a board once for each net that ever misread on it" with s
   })
 }
 
-// Sends each test's captures, with a retest between them.
-fn record_tests(name: Str, tests: [Str]) {
-  for at, captures in tests {
-    if at > 0 { retest_board(name) }
-    _ = run_command("record s {name}", input: captures)
-  }
-}
-
 test "a summary goes by each board's latest test, and puts the worst net first" with scenarios {
   with_store(() => {
     expect run_command("summary s") == CommandResult { stdout: no_boards }
@@ -1697,7 +1542,6 @@ test "a summary goes by each board's latest test, and puts the worst net first" 
   })
 }
 
-// The model of retests is worded from the ticket, and also calls none of the program's code.
 data ModelTest { nets: List<ModelNet>, conflicts: List<Text> = [] }
 data ModelBoard { name: Text, tests: List<ModelTest> }
 
@@ -1938,10 +1782,6 @@ test "only diagnose takes --net, and it needs a name" with scenarios {
   })
 }
 
-const two_codes = "CLK 0110\nD1 1100\n"
-
-const hidden_line = "a comment can't go on after a carriage return, so end lines with LF or CRLF"
-
 test "record refuses captures that a carriage return would hide in a comment" with scenarios {
   with_store(netlist: two_codes, () => {
     record_board("B1", two_codes)
@@ -2104,8 +1944,6 @@ test "once its receipt is renewed, a second-release board can't be replaced or c
     expect run_command("diagnose s {name}") == damaged_board(name)
   })
 }
-
-const crossed_codes = "A 1100\nB 0011\nC 1010\nD 0101\n"
 
 test "an ambiguous finding says so if no one of its suspects is enough" with scenarios {
   with_store(netlist: crossed_codes, () => {
