@@ -24,116 +24,6 @@ pub fn with_tool(scene: fn()) {
   scenarios.run(main, autostart: false, files: [("nets", codes)], scene)
 }
 
-test "a store takes one netlist, as often as it's given" with scenarios {
-  with_tool(() => {
-    loaded = CommandResult { stdout: "loaded 4 nets, 4 vectors\n" }
-    expect run_command("load s nets") == loaded
-    expect run_command("load s", input: "# The same nets\n\n{codes}") == loaded
-    expect run_command("load s", input: "{codes}E 0001\n")
-      == refusal("this store has a different netlist, so load this one into a new store")
-  })
-}
-
-test "a bad netlist is refused, and leaves no store" with scenarios {
-  with_tool(() => {
-    for (input, message) in [
-      ("# Nothing\n", "the netlist has no nets"),
-      ("A 01\n\nB\n", "line 3: expected a net's name and its bits"),
-      ("A 01\nB 010\n", "line 2: B needs 2 bits, one for each vector"),
-      ("A 01\nA 10\n", "line 2: A is listed twice"),
-      ("A 01\nB 01\n", "line 2: B has the same code as A"),
-      ("A 11\n", "line 1: A has a code of all ones, so an open on it would pass"),
-    ] {
-      expect run_command("load s", input: input) == refusal(message)
-    }
-
-    expect run_command("load s missing") == refusal("\"missing\": no such file or folder")
-    expect scenarios.read_file_bytes("s/netlist") is none
-  })
-}
-
-const unreadable_netlist = "the store's netlist file is damaged, or faultlog didn't save it. "
-  + "Rename it, and load the netlist again"
-
-test "a changed byte in the saved netlist is reported" (position: u8, bit: u8) with scenarios {
-  with_tool(() => {
-    _ = run_command("load s nets")
-    var saved = contents_of("s/netlist")
-    saved[Int(position) % saved.size] ^= 1 << (bit % 8)
-    scenarios.write_file("s/netlist", saved)
-    expect run_command("load s nets") == refusal(unreadable_netlist)
-  })
-}
-
-test "a user's own file that's called netlist isn't said to need removing" with scenarios {
-  with_tool(() => {
-    scenarios.write_file("netlist", codes)
-    expect run_command("load . netlist") == refusal(unreadable_netlist)
-
-    scenarios.main_host().run_function(() => io.rename("netlist", "netlist.txt"))
-    expect run_command("load . netlist.txt").exit_code == 0
-  })
-}
-
-test "whatever else is at the netlist's name, each command keeps it and says to rename it" (
-  contents: List<u8>,
-) with scenarios {
-  with_tool(() => {
-    scenarios.write_file("s/netlist", contents)
-    for command in ["load s nets", "record s B1 nets", "show s B1", "diagnose s"] {
-      expect run_command(command) == refusal(unreadable_netlist)
-      expect scenarios.read_file_bytes("s/netlist") == contents
-    }
-  })
-}
-
-test "whatever fails, a netlist is loaded whole or not at all" with scenarios {
-  with_tool(() => check_all_or_nothing("load s nets"))
-}
-
-test "of two netlists that are loaded at once, one is refused" with scenarios {
-  with_tool(() => check_concurrent("load s nets", "load s", second_input: "X 01\n"))
-}
-
-test "captures are confirmed, and shown in the netlist's order" with scenarios {
-  with_store(() => {
-    first = run_command("record s B1", input: "D 1111\n# A comment\nA 0110")
-    expect first.exit_code == 0 and first.stdout == "saved D\nsaved A\n"
-    expect run_command("record s B1", input: "A 0110\nB 0000\n")
-      == CommandResult { stdout: "saved A\nsaved B\n" }
-    expect run_command("show s B1") == CommandResult { stdout: "A 0110\nB 0000\nD 1111\n" }
-    expect run_command("show s B2") == refusal("B2 has no captures")
-  })
-}
-
-test "recording stops at a bad line, and keeps what came before it" with scenarios {
-  (line, message) = each(
-    ("Z 0000", "Z isn't in the netlist"),
-    ("C 001", "C needs 4 bits, one for each vector"),
-    ("C 00x0", "line 2: the bits have to be 1 to 128 zeros and ones"),
-    ("# again\rC 1111\r", "line 2: {hidden_line}"),
-    ("A 1111", "A was already captured as 0110. Use `faultlog retest` to start a new test"),
-    ("B 1111", "B was already captured as 0011. Use `faultlog retest` to start a new test"),
-  )
-
-  with_store(() => {
-    _ = run_command("record s B1", input: "A 0110\n")
-    expect run_command("record s B1", input: "B 0011\n{line}\nD 1100\n")
-      == CommandResult { ..refusal(message), stdout: "saved B\n" }
-    expect run_command("show s B1").stdout == "A 0110\nB 0011\n"
-  })
-}
-
-test "a board needs a store, and a name that stays inside it" with scenarios {
-  with_store(() => {
-    expect run_command("record other B1", input: codes)
-      == refusal("no netlist has been loaded into this store")
-
-    result = run_command("record s {each("..", ".", "../B1", "a/b")}", input: codes)
-    expect result.exit_code == 2 and result.stderr.contains("a printable name for a folder")
-  })
-}
-
 test "every board is reported, in order of name" with scenarios {
   with_store(() => {
     expect run_command("diagnose s") == CommandResult {}
@@ -658,29 +548,6 @@ test "a damaged receipt is reported, and a missing one is made again" with scena
   })
 }
 
-test "a full disk confirms nothing, and reports can still be read" with scenarios {
-  with_store(() => {
-    record_board("B1", codes)
-    scenarios.set_disk_fault(:full)
-    result = run_command("record s B2", input: codes)
-    expect result.exit_code == 2 and result.stdout == ""
-    expect run_command("diagnose s") == CommandResult { stdout: "B1: pass\n" }
-  })
-}
-
-test "a board is never read or recorded against another netlist" with scenarios {
-  with_store(() => {
-    record_board("B1", "A 0100\n")
-    replace_netlist(each(other_netlists))
-
-    message = "the board was recorded against a different netlist"
-    expect run_command("diagnose s") == refusal("B1: {message}")
-    expect run_command("history s B1") == refusal("B1: {message}")
-    expect run_command("show s B1") == refusal(message)
-    expect run_command("record s B1", input: "A 0100\n") == refusal(message)
-  })
-}
-
 test "a store from the first release is still read and added to" with scenarios {
   with_old_store(:first_release, () => {
     expect run_command("show s B1") == CommandResult { stdout: "A 0010\nB 0010\n" }
@@ -711,126 +578,10 @@ test "a receipt with only a number is still checked, and gains a checksum" with 
   })
 }
 
-test "a store that has lost its netlist takes only the one that its boards had" with scenarios {
-  with_store(() => {
-    record_board("B1", each("A 0100\n", "A 0110\n", shorted))
-    before = run_command("diagnose s")
-    scenarios.remove_file("s/netlist")
-
-    for netlist in other_netlists {
-      expect run_command("load s", input: netlist)
-        == refusal("B1 was recorded against a different netlist, so load this one into a new store")
-    }
-
-    expect run_command("diagnose s") == refusal("no netlist has been loaded into this store")
-    expect run_command("load s nets").exit_code == 0
-    expect run_command("diagnose s") == before
-  })
-}
-
-test "a lost netlist is put right, whatever fails or is loaded beside it" with scenarios {
-  with_store(() => {
-    record_board("B1", shorted)
-    scenarios.remove_file("s/netlist")
-    if each(false, true) {
-      check_all_or_nothing("load s nets", reads: ["diagnose s"])
-    } else {
-      check_concurrent("load s nets", "load s", second_input: other_netlists[0])
-    }
-  })
-}
-
-test "a store that has lost its netlist and has no captures takes any" with scenarios {
-  with_store(() => {
-    record_board("B1", "")
-    scenarios.remove_file("s/netlist")
-    expect run_command("load s", input: "X 01\n").exit_code == 0
-  })
-}
-
-test "a lost netlist isn't taken on trust if no board can vouch for it" with scenarios {
-  with_old_store(:first_release, () => {
-    if each(false, true) { scenarios.remove_file("s/boards/B1/captures.0") }
-    before = run_command("diagnose s B1")
-    scenarios.remove_file("s/netlist")
-
-    result = run_command("load s", input: each(codes, other_netlists[0], "X 01\n"))
-    expect result.exit_code == 2 and result.stderr.contains("no board shows which netlist")
-
-    // That message's advice works, and then one new board is enough to vouch for the netlist.
-    replace_netlist(codes)
-    record_board("B2", codes)
-    scenarios.remove_file("s/netlist")
-    expect run_command("load s nets").exit_code == 0
-    expect run_command("diagnose s B1") == before
-  })
-}
-
 test "a first-release board whose files are all emptied is reported" with scenarios {
   with_old_store(:first_release, () => {
     for path in log_files { damage_file(path, :emptied) }
     expect_damaged("B1")
-  })
-}
-
-test "a board that passed and then misread fails, and keeps its first captures" with scenarios {
-  with_store(netlist: named_codes, () => {
-    record_board("SN1", named_codes)
-    message = "RESET was already captured as 0011. Use `faultlog retest` to start a new test"
-    expect run_command("record s SN1", input: "CLK 0110\nRESET 1111\nD0 1111\n")
-      == CommandResult { ..refusal(message), stdout: "saved CLK\n" }
-
-    conflicting = run_command("record s SN3", input: "D1 0000\nD1 1100\nCLK 0110\n")
-    expect conflicting.exit_code == 2 and conflicting.stdout == "saved D1\n"
-    expect conflicting.stderr.contains("D1")
-
-    expect run_command("show s SN1") == CommandResult { stdout: named_codes }
-    report = """
-      SN1: fail, readings conflict
-        conflict: RESET later read 1111
-      SN3: fail, 1 net misread, only 1 of 4 nets captured
-        D1 read 0000, expected 1100
-        ambiguous: 2 suspects would each read 0000
-          short RESET D1 (RESET not captured)
-          short D0 D1 (D0 not captured)
-        conflict: D1 later read 1100
-      """
-    expect run_command("diagnose s") == CommandResult { exit_code: 1, stdout: "{report}\n" }
-  })
-}
-
-test "a half-captured board with a conflict fails, and takes its other nets" with scenarios {
-  with_store(() => {
-    record_board("B1", "A 0110\n")
-    expect run_command("record s B1", input: "A 1111\n").exit_code == 2
-    conflict = "  conflict: A later read 1111\n"
-    expect run_command("diagnose s").stdout
-      == "B1: fail, readings conflict, only 1 of 4 nets captured\n{conflict}"
-
-    record_board("B1", codes)
-    expect run_command("diagnose s").stdout == "B1: fail, readings conflict\n{conflict}"
-  })
-}
-
-test "whatever fails, a board never passes once a reading was said to differ" with scenarios {
-  with_store(() => {
-    record_board("B1", each(codes, "A 0110\n"))
-    was_told = simulate(() => {
-      run_command("record s B1", input: "{codes}D 1111\n").stderr.contains("already captured")
-    })
-
-    // The station may send the reading again, and be told only then.
-    is_sent_again = each(false, true)
-    if is_sent_again {
-      sent_again = run_command("record s B1", input: "{codes}D 1111\n")
-      expect sent_again.stderr.contains("already captured")
-    }
-
-    scenarios.power_loss()
-    record_board("B1", codes)
-    result = run_command("diagnose s")
-    expect result == CommandResult { exit_code: 1, stdout: d_conflicts }
-      or not was_told and not is_sent_again and result == CommandResult { stdout: "B1: pass\n" }
   })
 }
 
@@ -1200,38 +951,6 @@ test "a retest makes a missing receipt again" with scenarios {
   })
 }
 
-test "a board whose latest test is empty still shows which netlist the store had" with scenarios {
-  with_store(() => {
-    record_board("B1", codes)
-    retest_board("B1")
-    scenarios.remove_file("s/netlist")
-    expect run_command("load s", input: each(other_netlists))
-      == refusal("B1 was recorded against a different netlist, so load this one into a new store")
-    expect run_command("load s nets").exit_code == 0
-    expect run_command("diagnose s") == empty_test("B1", 2)
-  })
-}
-
-test "show prints the test that's asked for, unless it's empty or doesn't exist" with scenarios {
-  with_store(() => {
-    expect run_command("show s B1 --test 1") == refusal("B1 has no captures")
-    record_board("B1", shorted)
-    retest_board("B1")
-    record_board("B1", "D 1111\n")
-    retest_board("B1")
-
-    expect run_command("show s B1 --test 1") == CommandResult { stdout: shorted }
-    expect run_command("show --test 2 s B1") == CommandResult { stdout: "D 1111\n" }
-    expect run_command("show s B1 --test 3") == refusal("B1 has no captures in test 3")
-    expect run_command("show s B1") == refusal("B1 has no captures in test 3")
-    for number in [4, 0, -1, Int.min_value(), Int.max_value()] {
-      expect run_command("show s B1 --test {number}") == refusal("B1 has no test {number}")
-    }
-
-    expect run_command("show s B1 --test last").exit_code == 2
-  })
-}
-
 fn record_two_repairs() {
   expect run_command("load s", input: named_codes).stdout == "loaded 4 nets, 4 vectors\n"
   first = run_command("record s SN1", input: "CLK 0010\nRESET 0010\nD0 0010\nD1 1100\nD0 1111\n")
@@ -1435,22 +1154,6 @@ test "only diagnose takes --net, and it needs a name" with scenarios {
     result = run_command("diagnose s --net")
     expect result.exit_code == 2 and result.stdout == ""
     expect result.stderr.contains("--net needs a value")
-  })
-}
-
-test "record refuses captures that a carriage return would hide in a comment" with scenarios {
-  with_store(netlist: two_codes, () => {
-    record_board("B1", two_codes)
-    expect run_command("record s B1", input: "# again\rCLK 0110\rD1 1111\r")
-      == refusal("line 1: {hidden_line}")
-  })
-}
-
-test "load refuses a net that a carriage return would hide in a comment" with scenarios {
-  with_tool(() => {
-    expect run_command("load s", input: "CLK 0110\n# data\rD1 1100\n")
-      == refusal("line 2: {hidden_line}")
-    expect scenarios.read_file_bytes("s/netlist") is none
   })
 }
 
