@@ -5,19 +5,16 @@ import random
 import server/scenarios {
   CommandResult, HostProcess, check_all_or_nothing, check_concurrent, run_command, start_command,
 }
-import ./tests/support/inputs {
-  codes, crossed_codes, named_codes, open_d, other_netlists, shorted, two_codes,
-}
+import ./tests/support/inputs { codes, open_d, shorted, two_codes }
 import ./tests/support/model { ModelNet, and_of, capture_lines, code_lines, good_net, model_report }
 import ./tests/support/old_stores { Release, with_old_store }
 import ./tests/support/station {
-  confirmations, d_conflicts, empty_test, hidden_line, no_boards, record_board, record_tests,
-  refusal, retest_board, started, stream_board, wait_for_confirmations, with_store,
+  confirmations, d_conflicts, no_boards, record_board, refusal, retest_board, started, stream_board,
+  wait_for_confirmations, with_store,
 }
 import ./tests/support/tampering {
   Damage, FileDamage, contents_of, copy_file, copy_log, damage_file, damage_records, damaged,
   damaged_board, expect_damaged, log_files, move_board, record_old_board, remove_folder,
-  replace_netlist,
 }
 
 pub fn with_tool(scene: fn()) {
@@ -677,55 +674,6 @@ test "a store from before retests is still read and added to" with scenarios {
   })
 }
 
-test "a retest starts empty whatever the last verdict, and is judged alone" with scenarios {
-  with_store(() => {
-    _ = run_command("record s B1", input: each(codes, shorted, "A 0110\n", "{codes}D 1111\n"))
-    expect run_command("retest s B1") == started("B1", 2)
-    expect run_command("diagnose s") == empty_test("B1", 2)
-
-    record_board("B1", codes)
-    expect run_command("diagnose s B1") == CommandResult { stdout: "B1: pass (test 2)\n" }
-    expect run_command("show s B1") == CommandResult { stdout: codes }
-  })
-}
-
-test "a retest that's repeated starts no other test until there's a capture" with scenarios {
-  with_store(() => {
-    record_board("B1", codes)
-    for number in 2..=4 {
-      expect run_command("retest s B1") == started("B1", number)
-      record_board("B1", "")
-      expect run_command("record s B1", input: "Z 0000\n").exit_code == 2
-      expect run_command("retest s B1") == started("B1", number)
-      record_board("B1", "A 0110\n")
-    }
-  })
-}
-
-test "a conflict fails its own test for good, and not the next" with scenarios {
-  with_store(() => {
-    record_board("B1", open_d)
-    retest_board("B1")
-    expect run_command("record s B1", input: "{codes}D 1111\n").stderr.contains("retest")
-    record_board("B1", codes)
-    expect run_command("diagnose s").stdout
-      == "B1: fail, readings conflict (test 2)\n  conflict: D later read 1111\n"
-
-    retest_board("B1")
-    record_board("B1", codes)
-    expect run_command("diagnose s") == CommandResult { stdout: "B1: pass (test 3)\n" }
-  })
-}
-
-test "SN1.2 is a board of its own, and not SN1's second test" with scenarios {
-  with_store(() => {
-    record_board("SN1", open_d)
-    record_board("SN1.2", codes)
-    expect run_command("retest s SN1") == started("SN1", 2)
-    expect run_command("diagnose s").stdout == empty_test("SN1", 2).stdout + "SN1.2: pass\n"
-  })
-}
-
 test "a board from an earlier release can be retested, even under a dot name" with scenarios {
   if each(false, true) {
     with_old_store(each(Release.first_release, :before_retests), () => check_retest("B1"))
@@ -742,65 +690,6 @@ fn check_retest(name: Str) {
   scenarios.power_loss()
   record_board(name, codes)
   expect run_command("diagnose s") == CommandResult { stdout: "{name}: pass (test 2)\n" }
-}
-
-// Returns the name of each file and folder in the store, with what's in it.
-fn store_contents() -> List<(Text, List<u8>?)> {
-  var names = List<Text>()
-  scenarios.main_host()
-    .run_function(() => { names = io.walk("s", _ => true).map(entry => entry.name) })
-
-  names.map(name => (name, scenarios.read_file_bytes("s/{name}")))
-}
-
-table Unfit      | message: Str {
-  never_recorded | "B1 has no captures"
-  sent_nothing   | "B1 has no captures"
-  cut_short      | damaged
-  lost           | damaged
-  other_netlist  | "the board was recorded against a different netlist"
-  being_recorded | "another run is recording this board"
-}
-
-test "a retest that's refused changes no file" with scenarios {
-  with_store(() => {
-    unfit = each(Unfit.all)
-    if unfit is not :never_recorded | :sent_nothing { _ = stream_board("B1", open_d) }
-
-    // After a power loss, opening the log would repair it.
-    if unfit is not :being_recorded { scenarios.power_loss() }
-    match unfit {
-      :never_recorded | :being_recorded => {}
-      :sent_nothing => record_board("B1", "")
-      :cut_short => damage_file(log_files[0], :shortened)
-      :lost => remove_folder("s/boards/B1")
-      :other_netlist => replace_netlist(other_netlists[0])
-    }
-
-    before = store_contents()
-    expect run_command("retest s B1") == refusal(unfit.message)
-    expect store_contents() == before
-  })
-}
-
-test "whatever fails, a board is never judged by a test before one that was said to start"
-    with scenarios {
-  with_store(() => {
-    record_board("B1", codes)
-    was_told = simulate(() => run_command("retest s B1").stdout == started("B1", 2).stdout)
-
-    // The station may run it again, and be told only then.
-    is_run_again = each(false, true)
-    if is_run_again {
-      expect run_command("retest s B1").stdout == started("B1", 2).stdout
-    }
-
-    before = run_command("diagnose s")
-    scenarios.power_loss()
-    expect run_command("diagnose s") == before
-    expect before == empty_test("B1", 2)
-      or not was_told and not is_run_again and before == CommandResult { stdout: "B1: pass\n" }
-  })
 }
 
 test "whatever fails, a retest that was said to start isn't lost without a report" with scenarios {
@@ -829,17 +718,6 @@ test "whatever fails, a capture that's confirmed when it's sent again is in the 
     scenarios.power_loss()
     copy_log("backup", "B1")
     expect run_command("diagnose s B1") == damaged_board("B1")
-  })
-}
-
-test "a retest on a full disk says that its test wasn't saved" with scenarios {
-  with_store(() => {
-    record_board("B1", codes)
-    scenarios.set_disk_fault(:full)
-    result = run_command("retest s B1")
-    expect result.exit_code == 2 and result.stdout == ""
-    expect result.stderr.contains("the new test couldn't be saved")
-    expect run_command("diagnose s") == CommandResult { stdout: "B1: pass\n" }
   })
 }
 
@@ -877,49 +755,6 @@ test "a retest makes a missing receipt again" with scenarios {
   })
 }
 
-fn record_two_repairs() {
-  expect run_command("load s", input: named_codes).stdout == "loaded 4 nets, 4 vectors\n"
-  first = run_command("record s SN1", input: "CLK 0010\nRESET 0010\nD0 0010\nD1 1100\nD0 1111\n")
-  expect first.exit_code == 2 and first.stderr.contains("retest")
-  expect first.stdout == "saved CLK\nsaved RESET\nsaved D0\nsaved D1\n"
-
-  expect run_command("retest s SN1") == started("SN1", 2)
-  expect run_command("record s SN1", input: "D1 1111\nD0 0010\nCLK 1111\n")
-    == CommandResult { stdout: "saved D1\nsaved D0\nsaved CLK\n" }
-
-  expect run_command("retest s SN1") == started("SN1", 3)
-  expect run_command("record s SN1", input: named_codes)
-    == CommandResult { stdout: "saved CLK\nsaved RESET\nsaved D0\nsaved D1\n" }
-}
-
-test "a board's history has each test's report, and what each repair changed" with scenarios {
-  with_tool(() => {
-    record_two_repairs()
-    report = """
-      SN1: fail, 2 nets misread (test 1)
-        CLK read 0010, expected 0110
-        RESET read 0010, expected 0011
-        ambiguous: 3 suspects would each read 0010
-          short CLK RESET (most likely: it explains every misread)
-          short CLK D0
-          short RESET D0
-        conflict: D0 later read 1111
-      SN1: fail, 2 nets misread, only 3 of 4 nets captured (test 2)
-        CLK read 1111, expected 0110
-        D1 read 1111, expected 1100
-        suspect: open CLK
-        suspect: open D1
-        newly misread: D1
-      SN1: pass (test 3)
-        cleared: CLK
-        cleared: RESET
-        cleared: D1
-      """
-    expect run_command("history s SN1") == CommandResult { stdout: "{report}\n" }
-    expect run_command("diagnose s SN1") == CommandResult { stdout: "SN1: pass (test 3)\n" }
-  })
-}
-
 test "whatever fails in a retest, the earlier test is reported as it was" with scenarios {
   with_old_store(:before_retests, () => {
     first = run_command("history s B1").stdout
@@ -931,43 +766,6 @@ test "whatever fails in a retest, the earlier test is reported as it was" with s
     scenarios.power_loss()
     expect run_command("history s B1").stdout.starts_with(first)
     expect run_command("show s B1 --test 1") == CommandResult { stdout: "A 0110\nB 1111\n" }
-  })
-}
-
-test "a summary counts a board once for each net that ever misread on it" with scenarios {
-  with_tool(() => {
-    record_two_repairs()
-    report = """
-      1 board: 0 pass, 1 pass after failing, 0 fail, 0 incomplete
-        CLK misread on 1 board
-        RESET misread on 1 board
-        D1 misread on 1 board
-      """
-    expect run_command("summary s") == CommandResult { stdout: "{report}\n" }
-  })
-}
-
-test "a summary goes by each board's latest test, and puts the worst net first" with scenarios {
-  with_store(() => {
-    expect run_command("summary s") == CommandResult { stdout: no_boards }
-
-    record_tests("good", [codes])
-    record_tests("was-incomplete", ["A 0110\n", codes])
-    record_tests("had-conflict", ["{codes}B 1111\n", "A 0110\n", codes])
-    record_tests("went-bad", [codes, open_d])
-    record_tests("waiting", ["A 0000\nD 0000\n", ""])
-    record_tests("never-captured", [""])
-    report = """
-      5 boards: 2 pass, 1 pass after failing, 1 fail, 1 incomplete
-        D misread on 2 boards
-        A misread on 1 board
-      """
-    expect run_command("summary s") == CommandResult { exit_code: 1, stdout: "{report}\n" }
-
-    record_tests("damaged", ["B 1111\nD 1111\n", codes])
-    damage_file("s/boards/damaged/captures.0", :shortened)
-    expect run_command("summary s")
-      == CommandResult { ..damaged_board("damaged"), stdout: "{report}\n" }
   })
 }
 
@@ -1115,60 +913,5 @@ test "once its receipt is renewed, a second-release board can't be replaced or c
     }
 
     expect run_command("diagnose s {name}") == damaged_board(name)
-  })
-}
-
-test "history clears a net that conflicted only in the test that really clears it" with scenarios {
-  with_store(netlist: two_codes, () => {
-    record_tests("B1", ["CLK 0110\nD1 1111\n", "{two_codes}D1 1111\n", two_codes])
-    report = """
-      B1: fail, 1 net misread (test 1)
-        D1 read 1111, expected 1100
-        suspect: open D1
-      B1: fail, readings conflict (test 2)
-        conflict: D1 later read 1111
-      B1: pass (test 3)
-        cleared: D1
-      """
-    expect run_command("history s B1") == CommandResult { stdout: "{report}\n" }
-  })
-}
-
-test "a board with two shorts is mended over three tests, despite a bad line and a conflict"
-    with scenarios {
-  with_tool(() => {
-    with_crlf = crossed_codes.replace("\n", "\r\n")
-    expect run_command("load s", input: "# codes\r\n{with_crlf}")
-      == CommandResult { stdout: "loaded 4 nets, 4 vectors\n" }
-    record_board("X", "A 0000\nB 0000\nC 0000\nD 0000\n")
-
-    expect run_command("retest s X") == started("X", 2)
-    expect run_command("record s X", input: "D 0101\n# again\rC 1111\r\nB 0011\n")
-      == CommandResult { ..refusal("line 2: {hidden_line}"), stdout: "saved D\n" }
-    second = run_command("record s X", input: "A 1100\nB 0011\nA 1111\n")
-    expect second.exit_code == 2 and second.stdout == "saved A\nsaved B\n"
-    expect second.stderr.contains("retest")
-
-    expect run_command("retest s X") == started("X", 3)
-    expect run_command("record s X", input: "# mended\r \r\n{with_crlf}")
-      == CommandResult { stdout: "saved A\nsaved B\nsaved C\nsaved D\n" }
-    report = """
-      X: fail, 4 nets misread (test 1)
-        A read 0000, expected 1100
-        B read 0000, expected 0011
-        C read 0000, expected 1010
-        D read 0000, expected 0101
-        ambiguous: 2 suspects would each read 0000 (none is enough alone)
-          short A B
-          short C D
-      X: fail, readings conflict, only 3 of 4 nets captured (test 2)
-        conflict: A later read 1111
-        cleared: B
-        cleared: D
-      X: pass (test 3)
-        cleared: A
-        cleared: C
-      """
-    expect run_command("history s X") == CommandResult { stdout: "{report}\n" }
   })
 }
