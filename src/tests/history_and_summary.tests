@@ -141,3 +141,39 @@ test "a summary goes by each board's latest test, and puts the worst net first" 
       == CommandResult { ..damaged_board("damaged"), stdout: "{report}\n" }
   })
 }
+
+test "a board that's waiting for its retest keeps its misreads, even on a net named #RESET"
+    with scenarios {
+  with_tool(() => {
+    scenarios.write_file("nets.txt", "# codes\nCLK 0110\n#RESET 0011\n\nD0\t0010\nD1 1100")
+    expect run_command("load s nets.txt") == CommandResult { stdout: "loaded 4 nets, 4 vectors\n" }
+    expect run_command("load s", input: "#RESET 0011\nCLK 0110\nD0 0010\nD1 1100\n")
+      == refusal("this store has a different netlist, so load this one into a new store")
+
+    first =
+      run_command("record s SN1", input: "D1 1111\nCLK 0010\n#RESET 0010\nD0 0010\nCLK 0010\n")
+    expect first.exit_code == 0
+    expect first.stdout == "saved D1\nsaved CLK\nsaved #RESET\nsaved D0\nsaved CLK\n"
+    about_d0 = """
+      SN1: fail, 3 nets misread
+        ambiguous: 3 suspects would each read 0010
+          short CLK #RESET
+          short CLK D0
+          short #RESET D0
+      """
+    expect run_command("diagnose s SN9 SN1 --net D0")
+      == CommandResult { ..refusal("SN9 has no captures"), stdout: "{about_d0}\n" }
+
+    expect run_command("retest s SN1") == started("SN1", 2)
+    expect run_command("record s SN1", input: "# nothing yet\n") == CommandResult {}
+    expect run_command("show s SN1 --test 1")
+      == CommandResult { stdout: "CLK 0010\n#RESET 0010\nD0 0010\nD1 1111\n" }
+    report = """
+      1 board: 0 pass, 0 pass after failing, 0 fail, 1 incomplete
+        CLK misread on 1 board
+        #RESET misread on 1 board
+        D1 misread on 1 board
+      """
+    expect run_command("summary s") == CommandResult { exit_code: 1, stdout: "{report}\n" }
+  })
+}
