@@ -30,13 +30,13 @@ Diagnose is cli.Cli { net as "--net NET" }
 fn run(command: Command) -> Outcome {
   match command {
     :load(store, netlist) => commands.load(store.path(), io.reader_or_stdin(netlist?.path()))
-    :record(store, board, captures) =>
-      commands.record(store.path(), board, io.reader_or_stdin(captures?.path()))
-    :retest(store, board) => commands.retest(store.path(), board)
-    :show(store, board, show) => commands.show(store.path(), board, show.test_number)
-    :diagnose(store, boards, diagnose) =>
-      return commands.diagnose(store.path(), boards, diagnose.net?.text())
-    :history(store, board) => return commands.history(store.path(), board)
+    :record(store, name, captures) =>
+      commands.record(store.path(), name, io.reader_or_stdin(captures?.path()))
+    :retest(store, name) => commands.retest(store.path(), name)
+    :show(store, name, show) => commands.show(store.path(), name, show.test_number)
+    :diagnose(store, names, diagnose) =>
+      return commands.diagnose(store.path(), names, diagnose.net?.text())
+    :history(store, name) => return commands.history(store.path(), name)
     :summary(store) => return commands.summary(store.path())
   }
 

@@ -82,8 +82,8 @@ pub fn show(folder: Path, name: BoardName, test_number: Int?) {
   if tests.captured_count() == 0 { fail no_captures(name) }
 
   number = test_number else tests.latest_number()
-  board = tests.get(number) else fail Failure { message: "{name} has no test {number}" }
-  entries = board.entries(store.netlist)
+  test = tests.get(number) else fail Failure { message: "{name} has no test {number}" }
+  entries = test.entries(store.netlist)
   if entries.is_empty() {
     fail Failure { message: "{name} has no captures in test {number}" }
   }
@@ -105,9 +105,9 @@ fn find_net(netlist: Netlist, name: Str) -> Size {
   netlist.find(name) else fail Failure { message: messages.of_unknown_net(name) }
 }
 
-pub fn history(folder: Path, board: BoardName) -> Outcome {
+pub fn history(folder: Path, name: BoardName) -> Outcome {
   store = stores.open(folder)
-  judge_boards(store, [board], (name, tests) => {
+  judge_boards(store, [name], (_, tests) => {
     io.with_stdout(add => reports.write_history(name, store.netlist, tests, add))
   })
 }

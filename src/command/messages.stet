@@ -4,7 +4,7 @@ pub module
 import error
 import io
 import system
-import decode/boards { CaptureRefusal }
+import decode/board_tests { CaptureRefusal }
 import decode/netlists { NetRefusal }
 import storage/capture_logs { LogError }
 import storage/stores { StoreError }
@@ -35,7 +35,7 @@ internal fn refused_line(number: Int, reason: Str) -> Failure {
   Failure { message: "line {number}: {reason}" }
 }
 
-internal fn no_captures(board: Str) -> Failure { Failure { message: "{board} has no captures" } }
+internal fn no_captures(name: Str) -> Failure { Failure { message: "{name} has no captures" } }
 
 internal fn of_net(net: Str, refusal: NetRefusal) -> Text {
   match refusal {
@@ -78,8 +78,8 @@ fn of_store(failure: StoreError) -> Text {
     :other_netlist => "this store has a different netlist, so load this one into a new store"
     :damaged_netlist => "the store's netlist file is damaged, or faultlog didn't save it. "
       + "Rename it, and load the netlist again"
-    :board_has_other_netlist(board) =>
-      "{board} was recorded against a different netlist, so load this one into a new store"
+    :board_has_other_netlist(name) =>
+      "{name} was recorded against a different netlist, so load this one into a new store"
     :unknown_netlist => "no board shows which netlist this store had. If you're sure of this one, "
       + "load it into a new store, and copy that store's netlist file here"
   }

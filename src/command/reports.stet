@@ -1,6 +1,6 @@
 // A board's diagnosis, its history and the lot's summary, as a technician reads them.
 import u128 { U128 }
-import decode/boards { Board }
+import decode/board_tests { BoardTest }
 import decode/diagnoses { Diagnosis }
 import decode/faults { Fault }
 import decode/histories { History }
@@ -23,9 +23,9 @@ internal fn write_latest<E>(
 
 internal fn write_history<E>(name: Str, netlist: Netlist, history: History, add: fn([u8]) fails E) {
   for number in 1..=history.latest_number() {
-    board = history.get(number) else panic("tests are numbered from 1 to the latest")
-    write(name, number, netlist, board, none, add)
-    for change in repairs.changes(netlist, history.earlier[..number - 1], board) {
+    test = history.get(number) else panic("tests are numbered from 1 to the latest")
+    write(name, number, netlist, test, none, add)
+    for change in repairs.changes(netlist, history.earlier[..number - 1], test) {
       label = match change.kind {
         :cleared => "cleared"
         :newly_misread => "newly misread"
@@ -42,27 +42,27 @@ fn write<E>(
   name: Str,
   test_number: Size?,
   netlist: Netlist,
-  board: Board,
+  test: BoardTest,
   only_net: Size?,
   add: fn([u8]) fails E,
 ) {
-  var diagnosis = diagnoses.diagnose(netlist, board)
+  var diagnosis = diagnoses.diagnose(netlist, test)
   ending = test_number.map(number => " (test {number})") else ""
 
   // This describes the whole test, so it's worded before anything is left out.
-  first_line = "{name}: {summary(netlist, board, diagnosis)}{ending}\n"
+  first_line = "{name}: {headline(netlist, test, diagnosis)}{ending}\n"
   if only_net is some(net) { diagnosis = diagnosis.about(net, netlist) else return }
 
   add(first_line)
   for at in diagnosis.misread {
     net = netlist.nets[at]
-    capture = board.captures[at] else panic("a net that misread was captured")
+    capture = test.captures[at] else panic("a net that misread was captured")
     add("  {net.name} read {digits(capture, netlist)}, expected {digits(net.code, netlist)}\n")
   }
 
   for finding in diagnosis.findings {
     if not finding.is_ambiguous() {
-      add("  suspect: {describe(finding.suspects[0], netlist, board)}\n")
+      add("  suspect: {describe(finding.suspects[0], netlist, test)}\n")
       continue
     }
 
@@ -76,7 +76,7 @@ fn write<E>(
         ""
       }
 
-      add("    {describe(fault, netlist, board)}{note}\n")
+      add("    {describe(fault, netlist, test)}{note}\n")
     }
   }
 
@@ -86,8 +86,8 @@ fn write<E>(
   }
 }
 
-fn summary(netlist: Netlist, board: Board, diagnosis: Diagnosis) -> Text {
-  captured = board.captured_count
+fn headline(netlist: Netlist, test: BoardTest, diagnosis: Diagnosis) -> Text {
+  captured = test.captured_count
   progress = "{captured} of {netlist.nets.size} nets captured"
   reason = if diagnosis.misread.is_empty() {
     "readings conflict"
@@ -103,12 +103,12 @@ fn summary(netlist: Netlist, board: Board, diagnosis: Diagnosis) -> Text {
   }
 }
 
-fn describe(fault: Fault, netlist: Netlist, board: Board) -> Text {
+fn describe(fault: Fault, netlist: Netlist, test: BoardTest) -> Text {
   match fault {
     :short(a, b) => {
       var short = "short {netlist.nets[a].name} {netlist.nets[b].name}"
       for net in [a, b] {
-        if board.captures[net] is none { short.add(" ({netlist.nets[net].name} not captured)") }
+        if test.captures[net] is none { short.add(" ({netlist.nets[net].name} not captured)") }
       }
 
       short

@@ -1,13 +1,13 @@
-// Turns a board's captures into a verdict, and arranges its suspects for a technician.
+// Turns a test's captures into a verdict, and arranges its suspects for a technician.
 pub module
 
 import u128 { U128 }
-import ./boards { Board }
+import ./board_tests { BoardTest }
 import ./faults { Fault, has_no_repeats }
 import ./netlists { NetPattern, Netlist }
 import ./patterns
 
-// A board is incomplete if nothing has misread or conflicted so far, but some nets haven't been
+// A test is incomplete if nothing has misread or conflicted so far, but some nets haven't been
 // captured.
 pub type Verdict = passed | failed | incomplete
 
@@ -71,30 +71,30 @@ spec fn is_on(net: Int, fault: Fault) -> Bool {
 }
 
 // The fault is on every net that misread as this capture.
-spec fn is_enough(fault: Fault, capture: U128, netlist: Netlist, board: Board) -> Bool {
-  every at in 0..board.captures.size {
-    if is_misread(at, netlist, board) and board.captures[at] == capture { is_on(at, fault) }
+spec fn is_enough(fault: Fault, capture: U128, netlist: Netlist, test: BoardTest) -> Bool {
+  every at in 0..test.captures.size {
+    if is_misread(at, netlist, test) and test.captures[at] == capture { is_on(at, fault) }
   }
 }
 
-spec fn is_rightly_marked(finding: Finding, netlist: Netlist, board: Board) -> Bool {
+spec fn is_rightly_marked(finding: Finding, netlist: Netlist, test: BoardTest) -> Bool {
   finding.is_none_enough == every fault in finding.suspects {
-    fault is :short(_, _) and not is_enough(fault, finding.capture, netlist, board)
+    fault is :short(_, _) and not is_enough(fault, finding.capture, netlist, test)
   }
 }
 
 // A board with just this fault would have given each capture so far. This is worded from the
 // board's side, and not by the rule for suspects.
-spec fn would_give_captures(fault: Fault, netlist: Netlist, board: Board) -> Bool {
+spec fn would_give_captures(fault: Fault, netlist: Netlist, test: BoardTest) -> Bool {
   nets = netlist.nets
   fits_netlist = match fault {
     :short(a, b) => a < b < nets.size
     :open(net) => net < nets.size
   }
 
-  fits_netlist and every at in 0..min(nets.size, board.captures.size) {
-    board.captures[at] is none
-      or board.captures[at] == match fault {
+  fits_netlist and every at in 0..min(nets.size, test.captures.size) {
+    test.captures[at] is none
+      or test.captures[at] == match fault {
         :short(a, b) if at == a or at == b => nets[a].code.bit_and(nets[b].code)
         :open(net) if at == net => patterns.all_ones(netlist.vectors)
         else => nets[at].code
@@ -103,63 +103,59 @@ spec fn would_give_captures(fault: Fault, netlist: Netlist, board: Board) -> Boo
 }
 
 // This doesn't look for suspects, so it's as quick on a dead board as on any other.
-pub fn verdict_of(netlist: Netlist, board: Board) -> Verdict {
-  require board.captures.size == netlist.nets.size
-  claim (result is :passed) == has_passed(netlist, board)
-  claim (result is :failed) == has_failed(netlist, board)
+pub fn verdict_of(netlist: Netlist, test: BoardTest) -> Verdict {
+  require test.captures.size == netlist.nets.size
+  claim (result is :passed) == has_passed(netlist, test)
+  claim (result is :failed) == has_failed(netlist, test)
 
-  if not board.conflicts.is_empty() or not misread_nets(netlist, board).is_empty() {
-    return :failed
-  }
+  if not test.conflicts.is_empty() or not misread_nets(netlist, test).is_empty() { return :failed }
 
-  if board.captures.all(capture => capture is not none) { :passed } else { :incomplete }
+  if test.captures.all(capture => capture is not none) { :passed } else { :incomplete }
 }
 
-internal spec fn has_passed(netlist: Netlist, board: Board) -> Bool {
-  board.conflicts.is_empty() and every at, net in netlist.nets {
-    at < board.captures.size and board.captures[at] == net.code
-  }
+internal spec fn has_passed(netlist: Netlist, test: BoardTest) -> Bool {
+  test.conflicts.is_empty()
+    and every at, net in netlist.nets { at < test.captures.size and test.captures[at] == net.code }
 }
 
-internal spec fn has_failed(netlist: Netlist, board: Board) -> Bool {
-  not board.conflicts.is_empty()
-    or any at in 0..netlist.nets.size { is_misread(at, netlist, board) }
+internal spec fn has_failed(netlist: Netlist, test: BoardTest) -> Bool {
+  not test.conflicts.is_empty() or any at in 0..netlist.nets.size { is_misread(at, netlist, test) }
 }
 
-pub fn diagnose(netlist: Netlist, board: Board) -> Diagnosis {
-  require board.captures.size == netlist.nets.size
-  claim result.verdict == verdict_of(netlist, board)
-  claim result.conflicts == board.conflicts
+pub fn diagnose(netlist: Netlist, test: BoardTest) -> Diagnosis {
+  require test.captures.size == netlist.nets.size
+  claim result.verdict == verdict_of(netlist, test)
+  claim result.conflicts == test.conflicts
 
-  spec all_match = every at, net in netlist.nets { board.captures[at] == net.code }
+  spec all_match = every at, net in netlist.nets { test.captures[at] == net.code }
 
-  // A board passes just when every net was captured and only ever read its code, and it then has no
+  // A test passes just when every net was captured and only ever read its code, and it then has no
   // suspects.
-  claim (result.verdict is :passed) == (all_match and board.conflicts.is_empty())
+  claim (result.verdict is :passed) == (all_match and test.conflicts.is_empty())
   claim if all_match { result.findings.is_empty() }
 
   // It fails just when readings conflict or a net misread, with a suspect or without. So the rest
   // are incomplete.
   claim (result.verdict is :failed)
-    == (not board.conflicts.is_empty()
-      or any at in 0..netlist.nets.size { is_misread(at, netlist, board) })
+    == (not test.conflicts.is_empty()
+      or any at in 0..netlist.nets.size { is_misread(at, netlist, test) })
 
   // Each net that misread is listed once, in order, and no other is.
   claim is_rising(result.misread)
-  claim every at: Size { result.misread.has(at) == is_misread(at, netlist, board) }
+  claim every at: Size { result.misread.has(at) == is_misread(at, netlist, test) }
 
   // The findings hold every suspect, and nothing else.
   claim every fault: Fault {
-    if faults.is_suspect(fault, netlist, board) { is_listed(fault, result.findings) }
+    if faults.is_suspect(fault, netlist, test) { is_listed(fault, result.findings) }
   }
 
   claim every finding in result.findings {
-    every fault in finding.suspects { faults.is_suspect(fault, netlist, board) }
+    every fault in finding.suspects { faults.is_suspect(fault, netlist, test) }
   }
 
   // Once a net has misread, a board's one real fault is listed, however few nets were captured.
   claim every fault: Fault {
-    if not result.misread.is_empty() and would_give_captures(fault, netlist, board) {
+    if not result.misread.is_empty() and would_give_captures(fault, netlist, test) {
       is_listed(fault, result.findings)
     }
   }
@@ -172,16 +168,16 @@ pub fn diagnose(netlist: Netlist, board: Board) -> Diagnosis {
   claim are_apart(result.findings)
 
   // A finding of shorts is marked just when none of them is on every net that misread as it.
-  claim every finding in result.findings { is_rightly_marked(finding, netlist, board) }
+  claim every finding in result.findings { is_rightly_marked(finding, netlist, test) }
 
   // A fault is called most likely just when it would give a failing board's captures, and no other
   // would.
   claim every fault: Fault {
     (result.most_likely == fault)
       == (not result.misread.is_empty()
-        and would_give_captures(fault, netlist, board)
+        and would_give_captures(fault, netlist, test)
         and every other: Fault {
-          other == fault or not would_give_captures(other, netlist, board)
+          other == fault or not would_give_captures(other, netlist, test)
         })
   }
 
@@ -189,18 +185,17 @@ pub fn diagnose(netlist: Netlist, board: Board) -> Diagnosis {
   claim is_rising(result.unexplained)
   claim every at: Size {
     result.unexplained.has(at)
-      == (is_misread(at, netlist, board) and not any fault: Fault {
-        faults.is_suspect(fault, netlist, board) and is_on(at, fault)
-      })
+      == (is_misread(at, netlist, test)
+        and not any fault: Fault { faults.is_suspect(fault, netlist, test) and is_on(at, fault) })
   }
 
   // A board that reads as a short or an open would is never let through.
   claim every fault: Fault {
-    if faults.is_suspect(fault, netlist, board) { result.verdict is :failed }
+    if faults.is_suspect(fault, netlist, test) { result.verdict is :failed }
   }
 
-  verdict = verdict_of(netlist, board)
-  misread = misread_nets(netlist, board)
+  verdict = verdict_of(netlist, test)
+  misread = misread_nets(netlist, test)
   if misread.is_empty() {
     return Diagnosis {
       verdict,
@@ -208,22 +203,22 @@ pub fn diagnose(netlist: Netlist, board: Board) -> Diagnosis {
       findings: [],
       most_likely: none,
       unexplained: [],
-      conflicts: board.conflicts,
+      conflicts: test.conflicts,
     }
   }
 
-  suspects = faults.suspects(netlist, board)
+  suspects = faults.suspects(netlist, test)
   prove every fault: Fault {
-    would_give_captures(fault, netlist, board) == (suspects.has(fault) and explains(fault, misread))
+    would_give_captures(fault, netlist, test) == (suspects.has(fault) and explains(fault, misread))
   }
 
   Diagnosis {
     verdict,
     misread,
-    findings: findings_of(suspects, netlist, board),
+    findings: findings_of(suspects, netlist, test),
     most_likely: only_explanation(misread, suspects),
     unexplained: untouched(misread, suspects),
-    conflicts: board.conflicts,
+    conflicts: test.conflicts,
   }
 }
 
@@ -266,15 +261,15 @@ spec fn is_about(net: Int, finding: Finding) -> Bool {
 }
 
 // What someone who looks at just one net can rely on, in terms of the board itself.
-pub proof fn one_net_is_safe_to_view(net: Size, netlist: Netlist, board: Board) {
-  require board.captures.size == netlist.nets.size, net < netlist.nets.size
+pub proof fn one_net_is_safe_to_view(net: Size, netlist: Netlist, test: BoardTest) {
+  require test.captures.size == netlist.nets.size, net < netlist.nets.size
 
-  spec shown = diagnose(netlist, board).about(net, netlist)
+  spec shown = diagnose(netlist, test).about(net, netlist)
 
   // The net's misread is never left out, and nor is a suspect that's on it.
-  claim if is_misread(net, netlist, board) { shown is some(part) and part.misread.has(net) }
+  claim if is_misread(net, netlist, test) { shown is some(part) and part.misread.has(net) }
   claim every fault: Fault {
-    if faults.is_suspect(fault, netlist, board) and is_on(net, fault) {
+    if faults.is_suspect(fault, netlist, test) and is_on(net, fault) {
       shown is some(part) and is_listed(fault, part.findings)
     }
   }
@@ -283,45 +278,49 @@ pub proof fn one_net_is_safe_to_view(net: Size, netlist: Netlist, board: Board) 
   claim every fault: Fault {
     if shown is some(part)
         and not part.findings.is_empty()
-        and would_give_captures(fault, netlist, board) {
+        and would_give_captures(fault, netlist, test) {
       is_listed(fault, part.findings)
     }
   } by {
-    real_fault_is_in_each_finding(fault, netlist, board)
+    real_fault_is_in_each_finding(fault, netlist, test)
   }
 }
 
 // If one repair could mend the board, no finding says that none is enough.
-pub proof fn one_real_fault_is_enough(fault: Fault, netlist: Netlist, board: Board) {
-  require board.captures.size == netlist.nets.size
+pub proof fn one_real_fault_is_enough(fault: Fault, netlist: Netlist, test: BoardTest) {
+  require test.captures.size == netlist.nets.size
 
-  spec diagnosis = diagnose(netlist, board)
+  spec diagnosis = diagnose(netlist, test)
   claim every finding in diagnosis.findings {
-    if would_give_captures(fault, netlist, board) { not finding.is_none_enough }
+    if would_give_captures(fault, netlist, test) { not finding.is_none_enough }
   } by {
-    real_fault_is_in_each_finding(fault, netlist, board)
+    real_fault_is_in_each_finding(fault, netlist, test)
   }
 }
 
 // A board with just one fault has just one finding, since each net that misread reads alike.
-proof fn real_fault_is_in_each_finding(fault: Fault, netlist: Netlist, board: Board) {
-  require board.captures.size == netlist.nets.size
+proof fn real_fault_is_in_each_finding(fault: Fault, netlist: Netlist, test: BoardTest) {
+  require test.captures.size == netlist.nets.size
 
-  spec diagnosis = diagnose(netlist, board)
+  spec diagnosis = diagnose(netlist, test)
   claim every finding in diagnosis.findings {
-    if would_give_captures(fault, netlist, board) { finding.suspects.has(fault) }
+    if would_give_captures(fault, netlist, test) { finding.suspects.has(fault) }
   } by {
-    suspect_reads_as_real_fault(finding.suspects[0], fault, netlist, board)
+    suspect_reads_as_real_fault(finding.suspects[0], fault, netlist, test)
   }
 }
 
-proof fn suspect_reads_as_real_fault(suspect: Fault, fault: Fault, netlist: Netlist, board: Board) {
-  require board.captures.size == netlist.nets.size
+proof fn suspect_reads_as_real_fault(
+  suspect: Fault,
+  fault: Fault,
+  netlist: Netlist,
+  test: BoardTest,
+) {
+  require test.captures.size == netlist.nets.size
 
   spec nets = netlist.nets
-  claim if faults.is_suspect(suspect, netlist, board)
-      and would_give_captures(fault, netlist, board) {
-    faults.is_suspect(fault, netlist, board)
+  claim if faults.is_suspect(suspect, netlist, test) and would_give_captures(fault, netlist, test) {
+    faults.is_suspect(fault, netlist, test)
       and (suspect == fault
         or suspect is :short(a, b)
           and fault is :short(c, d)
@@ -329,9 +328,9 @@ proof fn suspect_reads_as_real_fault(suspect: Fault, fault: Fault, netlist: Netl
   }
 }
 
-internal spec fn is_misread(at: Int, netlist: Netlist, board: Board) -> Bool {
-  0 <= at < min(netlist.nets.size, board.captures.size)
-    and board.captures[at] is some(capture)
+internal spec fn is_misread(at: Int, netlist: Netlist, test: BoardTest) -> Bool {
+  0 <= at < min(netlist.nets.size, test.captures.size)
+    and test.captures[at] is some(capture)
     and capture != netlist.nets[at].code
 }
 
@@ -341,17 +340,17 @@ spec fn is_rising(nets: [Size]) -> Bool {
   }
 }
 
-fn misread_nets(netlist: Netlist, board: Board) -> List<Size> {
-  require board.captures.size == netlist.nets.size
+fn misread_nets(netlist: Netlist, test: BoardTest) -> List<Size> {
+  require test.captures.size == netlist.nets.size
   claim is_rising(result)
-  claim every at in result { is_misread(at, netlist, board) }
+  claim every at in result { is_misread(at, netlist, test) }
   claim every at in 0..netlist.nets.size {
-    if is_misread(at, netlist, board) { result.has(at) }
+    if is_misread(at, netlist, test) { result.has(at) }
   }
 
   var misread = List<Size>()
   for at, net in netlist.nets {
-    if board.captures[at] is some(capture) and capture != net.code { misread.push(at) }
+    if test.captures[at] is some(capture) and capture != net.code { misread.push(at) }
   }
 
   misread
@@ -359,15 +358,15 @@ fn misread_nets(netlist: Netlist, board: Board) -> List<Size> {
 
 // Shorts that read alike share a finding. Each open has its own, after the shorts, since one net
 // being open casts no doubt on another.
-fn findings_of(suspects: [Fault], netlist: Netlist, board: Board) -> List<Finding> {
-  require board.captures.size == netlist.nets.size
+fn findings_of(suspects: [Fault], netlist: Netlist, test: BoardTest) -> List<Finding> {
+  require test.captures.size == netlist.nets.size
   proved require has_no_repeats(suspects)
   claim every finding in result {
     is_well_grouped(finding, netlist) and has_no_repeats(finding.suspects)
   }
 
   claim are_apart(result)
-  claim every finding in result { is_rightly_marked(finding, netlist, board) }
+  claim every finding in result { is_rightly_marked(finding, netlist, test) }
   claim every fault in suspects { is_listed(fault, result) }
   claim every finding in result {
     every fault in finding.suspects { suspects.has(fault) }
@@ -403,36 +402,35 @@ fn findings_of(suspects: [Fault], netlist: Netlist, board: Board) -> List<Findin
     }
   }
 
-  misread = misread_by_capture(netlist, board)
+  misread = misread_by_capture(netlist, test)
   shorts.map((capture, alike) => {
     is_one_enough = any_explains(alike, misread.get(capture) else [])
     Finding { capture, suspects: alike, is_none_enough: not is_one_enough }
   }) + opens
 }
 
-fn misread_by_capture(netlist: Netlist, board: Board) -> Map<U128, List<Size>> {
-  require board.captures.size == netlist.nets.size
-  claim every at, capture in board.captures {
-    if is_misread(at, netlist, board) and capture is some(bits) {
+fn misread_by_capture(netlist: Netlist, test: BoardTest) -> Map<U128, List<Size>> {
+  require test.captures.size == netlist.nets.size
+  claim every at, capture in test.captures {
+    if is_misread(at, netlist, test) and capture is some(bits) {
       result.has(bits) and result[bits].has(at)
     }
   }
 
   claim every bits, nets in result {
-    is_rising(nets) and every at in nets {
-      is_misread(at, netlist, board) and board.captures[at] == bits
-    }
+    is_rising(nets)
+      and every at in nets { is_misread(at, netlist, test) and test.captures[at] == bits }
   }
 
   var alike = Map<U128, List<Size>>()
   for at, net in netlist.nets {
     invariant every bits, nets in alike {
       is_rising(nets) and every done in nets {
-        done < at and is_misread(done, netlist, board) and board.captures[done] == bits
+        done < at and is_misread(done, netlist, test) and test.captures[done] == bits
       }
     }
 
-    if board.captures[at] is some(bits) and bits != net.code {
+    if test.captures[at] is some(bits) and bits != net.code {
       alike.get_or_insert(bits, []).push(at)
     }
   }

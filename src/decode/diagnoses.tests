@@ -1,11 +1,11 @@
 import u128 { U128 }
-import ./boards { Board }
+import ./board_tests { BoardTest }
 import ./faults { Fault }
-import ./samples { board_of, entry, netlist_of }
+import ./samples { test_of, entry, netlist_of }
 
 fn diagnosis_of(captures: Str) -> Diagnosis {
   netlist = netlist_of("A=0110 B=0011 C=0010 D=1100")
-  diagnose(netlist, board_of(netlist, captures))
+  diagnose(netlist, test_of(netlist, captures))
 }
 
 test "a board passes only once every net has read its code" {
@@ -16,9 +16,9 @@ test "a board passes only once every net has read its code" {
 
 test "a conflict fails a board that misread nothing" {
   netlist = netlist_of("A=01 B=10")
-  var board = board_of(netlist, each("A=01", "A=01 B=10"))
-  expect board.add(netlist, entry("A=11")) fails :conflict(_)
-  expect verdict_of(netlist, board) == :failed
+  var test = test_of(netlist, each("A=01", "A=01 B=10"))
+  expect test.add(netlist, entry("A=11")) fails :conflict(_)
+  expect verdict_of(netlist, test) == :failed
 }
 
 test "shorts that read alike are one ambiguous finding" {
@@ -36,7 +36,7 @@ test "no suspect is the most likely if several explain every misread" {
 
 fn marks_of(captures: Str) -> List<Bool> {
   netlist = netlist_of("A=1100 B=0011 C=1010 D=0101 E=0000 F=1110")
-  diagnose(netlist, board_of(netlist, captures)).findings.map(finding => finding.is_none_enough)
+  diagnose(netlist, test_of(netlist, captures)).findings.map(finding => finding.is_none_enough)
 }
 
 test "only the nets that misread as a finding's pattern decide whether one suspect is enough" {
@@ -68,7 +68,7 @@ test "each single fault, put on a good board, is found and is the most likely" {
   captures[b] = captures[a]
   fault: Fault = if a == b { :open(a) } else { :short(min(a, b), max(a, b)) }
 
-  diagnosis = diagnose(netlist, board_of(netlist, entries_of(captures)))
+  diagnosis = diagnose(netlist, test_of(netlist, entries_of(captures)))
   expect diagnosis.findings.size == 1
   expect diagnosis.findings[0].suspects.count(suspect => suspect == fault) == 1
   expect diagnosis.most_likely == fault and not diagnosis.findings[0].is_none_enough

@@ -2,7 +2,7 @@
 pub module
 
 import u128 { U128 }
-import ./boards { Board }
+import ./board_tests { BoardTest }
 import ./netlists { Netlist }
 import ./patterns
 
@@ -24,14 +24,14 @@ pub fn Fault.predicted_capture(self, netlist: Netlist) -> U128 {
   }
 }
 
-pub spec fn is_suspect(fault: Fault, netlist: Netlist, board: Board) -> Bool {
-  is_seen(fault, netlist, board) or is_half_seen(fault, netlist, board)
+pub spec fn is_suspect(fault: Fault, netlist: Netlist, test: BoardTest) -> Bool {
+  is_seen(fault, netlist, test) or is_half_seen(fault, netlist, test)
 }
 
 // Each net that the fault touches read exactly what the fault predicts.
-spec fn is_seen(fault: Fault, netlist: Netlist, board: Board) -> Bool {
+spec fn is_seen(fault: Fault, netlist: Netlist, test: BoardTest) -> Bool {
   nets = netlist.nets
-  captures = board.captures
+  captures = test.captures
   match fault {
     :short(a, b) => a < b < nets.size
       and b < captures.size
@@ -42,15 +42,15 @@ spec fn is_seen(fault: Fault, netlist: Netlist, board: Board) -> Bool {
 }
 
 // One net of a short misread as the short predicts, and the other wasn't captured.
-spec fn is_half_seen(fault: Fault, netlist: Netlist, board: Board) -> Bool {
+spec fn is_half_seen(fault: Fault, netlist: Netlist, test: BoardTest) -> Bool {
   fault is :short(a, b)
     and a < b
-    and (points_to(a, b, netlist, board) or points_to(b, a, netlist, board))
+    and (points_to(a, b, netlist, test) or points_to(b, a, netlist, test))
 }
 
-spec fn points_to(misread: Size, uncaptured: Size, netlist: Netlist, board: Board) -> Bool {
+spec fn points_to(misread: Size, uncaptured: Size, netlist: Netlist, test: BoardTest) -> Bool {
   nets = netlist.nets
-  captures = board.captures
+  captures = test.captures
   max(misread, uncaptured) < min(nets.size, captures.size)
     and captures[misread] != nets[misread].code
     and captures[misread] == nets[misread].code.bit_and(nets[uncaptured].code)
@@ -64,19 +64,19 @@ pub spec fn has_no_repeats<T: Exact + Equal>(items: [T]) -> Bool {
 }
 
 // Returns the suspects in the order of their nets.
-pub fn suspects(netlist: Netlist, board: Board) -> List<Fault> {
-  require board.captures.size == netlist.nets.size
+pub fn suspects(netlist: Netlist, test: BoardTest) -> List<Fault> {
+  require test.captures.size == netlist.nets.size
 
   // Every suspect is listed, and nothing else is.
   claim every fault: Fault {
-    if is_suspect(fault, netlist, board) { result.has(fault) }
+    if is_suspect(fault, netlist, test) { result.has(fault) }
   }
 
-  claim every fault in result { is_suspect(fault, netlist, board) }
+  claim every fault in result { is_suspect(fault, netlist, test) }
   claim has_no_repeats(result)
 
-  var found = seen_faults(netlist, board)
-  half_seen = half_seen_shorts(netlist, board)
+  var found = seen_faults(netlist, test)
+  half_seen = half_seen_shorts(netlist, test)
   if half_seen.is_empty() { return found }
 
   found.append(half_seen)
@@ -92,27 +92,27 @@ fn Fault.nets(self) -> (Size, Size) {
 }
 
 // Returns them in the order of their nets.
-fn seen_faults(netlist: Netlist, board: Board) -> List<Fault> {
-  require board.captures.size == netlist.nets.size
+fn seen_faults(netlist: Netlist, test: BoardTest) -> List<Fault> {
+  require test.captures.size == netlist.nets.size
   claim every fault: Fault {
-    if is_seen(fault, netlist, board) { result.has(fault) }
+    if is_seen(fault, netlist, test) { result.has(fault) }
   }
 
-  claim every fault in result { is_seen(fault, netlist, board) }
+  claim every fault in result { is_seen(fault, netlist, test) }
   claim has_no_repeats(result)
 
   // Shorted nets read alike, so only those that do are tried as pairs.
-  alike = nets_by_capture(board.captures)
+  alike = nets_by_capture(test.captures)
   all_ones = patterns.all_ones(netlist.vectors)
   var found = List<Fault>()
   for a, net in netlist.nets {
     invariant has_no_repeats(found) and every fault in found { first_net(fault) < a }
-    invariant every fault in found { is_seen(fault, netlist, board) }
+    invariant every fault in found { is_seen(fault, netlist, test) }
     invariant every fault: Fault {
-      if is_seen(fault, netlist, board) and first_net(fault) < a { found.has(fault) }
+      if is_seen(fault, netlist, test) and first_net(fault) < a { found.has(fault) }
     }
 
-    capture = board.captures[a] else continue
+    capture = test.captures[a] else continue
     if capture == all_ones {
       // No short reads as all ones, since no code is all ones.
       prove every b in 0..netlist.nets.size {
@@ -133,13 +133,13 @@ fn seen_faults(netlist: Netlist, board: Board) -> List<Fault> {
           or fault is :short(first, tried) and first == a and partners[..at].has(tried)
       }
 
-      invariant every fault in found { is_seen(fault, netlist, board) }
+      invariant every fault in found { is_seen(fault, netlist, test) }
       invariant every fault: Fault {
-        if is_seen(fault, netlist, board) and first_net(fault) < a { found.has(fault) }
+        if is_seen(fault, netlist, test) and first_net(fault) < a { found.has(fault) }
       }
 
       invariant every tried in partners[..at] {
-        if is_seen(:short(a, tried), netlist, board) { found.has(:short(a, tried)) }
+        if is_seen(:short(a, tried), netlist, test) { found.has(:short(a, tried)) }
       }
 
       if a < b and net.code.bit_and(netlist.nets[b].code) == capture { found.push(:short(a, b)) }
@@ -149,28 +149,28 @@ fn seen_faults(netlist: Netlist, board: Board) -> List<Fault> {
   found
 }
 
-fn half_seen_shorts(netlist: Netlist, board: Board) -> List<Fault> {
-  require board.captures.size == netlist.nets.size
+fn half_seen_shorts(netlist: Netlist, test: BoardTest) -> List<Fault> {
+  require test.captures.size == netlist.nets.size
   claim every fault: Fault {
-    if is_half_seen(fault, netlist, board) { result.has(fault) }
+    if is_half_seen(fault, netlist, test) { result.has(fault) }
   }
 
-  claim every fault in result { is_half_seen(fault, netlist, board) }
+  claim every fault in result { is_half_seen(fault, netlist, test) }
   claim has_no_repeats(result)
 
-  uncaptured = uncaptured_nets(board.captures)
+  uncaptured = uncaptured_nets(test.captures)
   var found = List<Fault>()
   for a, net in netlist.nets {
     invariant has_no_repeats(found)
     invariant every fault in found {
-      is_half_seen(fault, netlist, board) and captured_net(fault, board) < a
+      is_half_seen(fault, netlist, test) and captured_net(fault, test) < a
     }
 
     invariant every fault: Fault {
-      if is_half_seen(fault, netlist, board) and captured_net(fault, board) < a { found.has(fault) }
+      if is_half_seen(fault, netlist, test) and captured_net(fault, test) < a { found.has(fault) }
     }
 
-    capture = board.captures[a] else continue
+    capture = test.captures[a] else continue
 
     // A short can only clear bits, so a net that has gained one, as an open has, needs no search.
     prove every other in netlist.nets {
@@ -184,19 +184,17 @@ fn half_seen_shorts(netlist: Netlist, board: Board) -> List<Fault> {
     for at, b in uncaptured {
       invariant has_no_repeats(found)
       invariant every fault in found {
-        is_half_seen(fault, netlist, board)
-          and (captured_net(fault, board) < a
+        is_half_seen(fault, netlist, test)
+          and (captured_net(fault, test) < a
             or any tried in uncaptured[..at] { fault == short_of(a, tried) })
       }
 
       invariant every fault: Fault {
-        if is_half_seen(fault, netlist, board) and captured_net(fault, board) < a {
-          found.has(fault)
-        }
+        if is_half_seen(fault, netlist, test) and captured_net(fault, test) < a { found.has(fault) }
       }
 
       invariant every tried in uncaptured[..at] {
-        if points_to(a, tried, netlist, board) { found.has(short_of(a, tried)) }
+        if points_to(a, tried, netlist, test) { found.has(short_of(a, tried)) }
       }
 
       if net.code.bit_and(netlist.nets[b].code) == capture { found.push(short_of(a, b)) }
@@ -249,9 +247,9 @@ spec fn first_net(fault: Fault) -> Int {
   }
 }
 
-spec fn captured_net(fault: Fault, board: Board) -> Int {
+spec fn captured_net(fault: Fault, test: BoardTest) -> Int {
   match fault {
-    :short(a, b) => if a < board.captures.size and board.captures[a] is none { b } else { a }
+    :short(a, b) => if a < test.captures.size and test.captures[a] is none { b } else { a }
     :open(net) => net
   }
 }

@@ -1,8 +1,8 @@
-import ./samples { board_of, netlist_of }
+import ./samples { test_of, netlist_of }
 
 fn suspects_of(nets: Str, captures: Str) -> List<Fault> {
   netlist = netlist_of(nets)
-  suspects(netlist, board_of(netlist, captures))
+  suspects(netlist, test_of(netlist, captures))
 }
 
 const codes = "A=0110 B=0011 C=0010 D=1100"

@@ -1,30 +1,30 @@
 // A board's tests, which are numbered from 1.
 pub module
 
-import ./boards { Board }
+import ./board_tests { BoardTest }
 import ./netlists { Netlist }
 
 // Only the latest test can be added to.
 pub type History {
-  pub readonly earlier: List<Board> = [],  // oldest first
-  pub latest: Board,
+  pub readonly earlier: List<BoardTest> = [],  // oldest first
+  pub latest: BoardTest,
   earlier_captures: Size = 0,
 }
-  claim @earlier_captures == @earlier.sum(board => board.captured_count)
-  claim every board in @earlier { board.captured_count > 0 }
+  claim @earlier_captures == @earlier.sum(test => test.captured_count)
+  claim every test in @earlier { test.captured_count > 0 }
 
 History is Equal
 
 pub fn History.new(netlist: Netlist) -> History {
   claim result.earlier.is_empty() and is_blank(result.latest, netlist)
 
-  History { latest: Board.new(netlist) }
+  History { latest: BoardTest.new(netlist) }
 }
 
-pub spec fn is_blank(board: Board, netlist: Netlist) -> Bool {
-  board.captures.size == netlist.nets.size
-    and board.conflicts.is_empty()
-    and every capture in board.captures { capture is none }
+pub spec fn is_blank(test: BoardTest, netlist: Netlist) -> Bool {
+  test.captures.size == netlist.nets.size
+    and test.conflicts.is_empty()
+    and every capture in test.captures { capture is none }
 }
 
 // `after` has each test of `before` as it was, and then one with nothing in it.
@@ -39,7 +39,7 @@ pub fn History.start_test(edit self, netlist: Netlist) -> Bool {
 
   if @latest.captured_count == 0 { return false }
   @earlier_captures += @latest.captured_count
-  @earlier.push(replace(edit @latest, Board.new(netlist)))
+  @earlier.push(replace(edit @latest, BoardTest.new(netlist)))
   true
 }
 
@@ -49,9 +49,9 @@ pub fn History.latest_number(self) -> Size { @earlier.size + 1 }
 pub fn History.captured_count(self) -> Size { @earlier_captures + @latest.captured_count }
 
 // Returns none if there's no test with this number.
-pub fn History.get(self, number: Int) -> read Board? {
+pub fn History.get(self, number: Int) -> read BoardTest? {
   claim (result is none) == (number < 1 or number > @earlier.size + 1)
-  claim if result is some(board) { board == (@earlier + [@latest])[number - 1] }
+  claim if result is some(test) { test == (@earlier + [@latest])[number - 1] }
 
   if number < 1 { return none }
   if number == @latest_number() { @latest } else { @earlier.get(number - 1) }

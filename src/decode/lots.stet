@@ -1,7 +1,7 @@
 // A lot's yield, and the nets that go wrong most.
 pub module
 
-import ./boards { Board }
+import ./board_tests { BoardTest }
 import ./diagnoses { has_failed, has_passed, is_misread, verdict_of }
 import ./faults { has_no_repeats }
 import ./histories { History }
@@ -34,7 +34,7 @@ pub fn Lot.add(edit self, netlist: Netlist, history: History) {
   @standings.push(standing_of(netlist, history))
   for at in 0..netlist.nets.size {
     if misreads_net(history.latest, at, netlist)
-        or history.earlier.any(board => misreads_net(board, at, netlist)) {
+        or history.earlier.any(test => misreads_net(test, at, netlist)) {
       @misreads[at] += 1
     }
   }
@@ -42,11 +42,11 @@ pub fn Lot.add(edit self, netlist: Netlist, history: History) {
 
 spec fn has_ever_misread(at: Int, netlist: Netlist, history: History) -> Bool {
   is_misread(at, netlist, history.latest)
-    or any board in history.earlier { is_misread(at, netlist, board) }
+    or any test in history.earlier { is_misread(at, netlist, test) }
 }
 
-fn misreads_net(board: Board, at: Size, netlist: Netlist) -> Bool {
-  board.captures[at] is some(capture) and capture != netlist.nets[at].code
+fn misreads_net(test: BoardTest, at: Size, netlist: Netlist) -> Bool {
+  test.captures[at] is some(capture) and capture != netlist.nets[at].code
 }
 
 fn standing_of(netlist: Netlist, history: History) -> Standing {
@@ -54,10 +54,10 @@ fn standing_of(netlist: Netlist, history: History) -> Standing {
   claim (result is :failed) == has_failed(netlist, history.latest)
   claim (result is :passed_after_failing)
     == (has_passed(netlist, history.latest)
-      and any board in history.earlier { has_failed(netlist, board) })
+      and any test in history.earlier { has_failed(netlist, test) })
 
   match verdict_of(netlist, history.latest) {
-    :passed if history.earlier.any(board => verdict_of(netlist, board) is :failed) =>
+    :passed if history.earlier.any(test => verdict_of(netlist, test) is :failed) =>
       :passed_after_failing
     :passed => :passed
     :failed => :failed

@@ -1,5 +1,5 @@
 // Short ways for tests to write the decoder's values.
-import ./boards { Board }
+import ./board_tests { BoardTest }
 import ./netlists { NetPattern, Netlist }
 import ./patterns
 
@@ -17,8 +17,8 @@ pub fn netlist_of(text: Str) -> Netlist {
   netlist
 }
 
-pub fn board_of(netlist: Netlist, text: Str) -> Board {
-  var board = Board.new(netlist)
-  for word in text.words() { _ = board.add(netlist, entry(word)) }
-  board
+pub fn test_of(netlist: Netlist, text: Str) -> BoardTest {
+  var test = BoardTest.new(netlist)
+  for word in text.words() { _ = test.add(netlist, entry(word)) }
+  test
 }

@@ -2,7 +2,9 @@
 // again. Nothing here touches a file.
 import bytes { Bytes }
 import u128 { U128 }
-import decode/boards { Board, CaptureRefusal, conflicts_with, has_room_for, holds, with_conflict }
+import decode/board_tests {
+  BoardTest, CaptureRefusal, conflicts_with, has_room_for, holds, with_conflict,
+}
 import decode/histories { History, is_retest_of }
 import decode/netlists { NetPattern, Netlist }
 import ./stores { Fingerprint, Store }
@@ -29,7 +31,7 @@ spec fn adds_up(before: [U128?], entries: [NetPattern], after: [U128?], netlist:
     }
 }
 
-// The batch takes a board from the captures `before` to those `after`.
+// The batch takes a test from the captures `before` to those `after`.
 spec fn leads_to(before: [U128?], batch: Batch, after: [U128?], netlist: Netlist) -> Bool {
   not batch.starts_test
     and adds_up(before, batch.captures, after, netlist)
@@ -46,38 +48,38 @@ internal data Accepted {
   record: List<u8>?,  // what to add to the log, or none if nothing was new
 }
 
-// Adds entries to the board until one is refused. If that one conflicts, it's in the record too.
-internal fn accept(edit board: Board, store: Store, entries: [NetPattern]) -> Accepted {
-  require board.captures.size == store.netlist.nets.size
+// Adds entries to the test until one is refused. If that one conflicts, it's in the record too.
+internal fn accept(edit test: BoardTest, store: Store, entries: [NetPattern]) -> Accepted {
+  require test.captures.size == store.netlist.nets.size
   claim result.count <= entries.size and (result.refusal is none) == (result.count == entries.size)
   claim if entries.get(result.count) is some(refused) {
-    not has_room_for(board.captures, refused, store.netlist)
+    not has_room_for(test.captures, refused, store.netlist)
       and (result.refusal is some(:conflict(_)))
-        == conflicts_with(board.captures, refused, store.netlist)
+        == conflicts_with(test.captures, refused, store.netlist)
   }
 
-  claim adds_up(old board.captures, entries[..result.count], board.captures, store.netlist)
-  claim board.conflicts == with_conflict(
-    old board.conflicts,
+  claim adds_up(old test.captures, entries[..result.count], test.captures, store.netlist)
+  claim test.conflicts == with_conflict(
+    old test.conflicts,
     if result.refusal is some(:conflict(_)) { entries[result.count] } else { none },
   )
 
   claim match result.record {
-    none => board.captures == old board.captures and board.conflicts == old board.conflicts
+    none => test.captures == old test.captures and test.conflicts == old test.conflicts
     some(record) => any batch: Batch {
       bytes.spells(record, batch)
         and batch.netlist == store.fingerprint
-        and leads_to(old board.captures, batch, board.captures, store.netlist)
-        and board.conflicts == with_conflict(old board.conflicts, batch.conflict)
+        and leads_to(old test.captures, batch, test.captures, store.netlist)
+        and test.conflicts == with_conflict(old test.conflicts, batch.conflict)
     }
   }
 
-  known_conflicts = board.conflicts.size
+  known_conflicts = test.conflicts.size
   var fresh = List<NetPattern>(), count: Size = 0, refusal: CaptureRefusal? = none
   for entry in entries {
-    invariant adds_up(old board.captures, fresh, board.captures, store.netlist)
+    invariant adds_up(old test.captures, fresh, test.captures, store.netlist)
 
-    is_new = board.add(store.netlist, entry) catch e {
+    is_new = test.add(store.netlist, entry) catch e {
       refusal = e
       break
     }
@@ -86,7 +88,7 @@ internal fn accept(edit board: Board, store: Store, entries: [NetPattern]) -> Ac
     count += 1
   }
 
-  conflict: NetPattern? = board.conflicts.get(known_conflicts)
+  conflict: NetPattern? = test.conflicts.get(known_conflicts)
   if fresh.is_empty() and conflict is none { return Accepted { count, refusal, record: none } }
   batch = Batch { captures: fresh, netlist: store.fingerprint, conflict }
   Accepted { count, refusal, record: bytes.encode(batch) }
@@ -121,8 +123,8 @@ internal fn Replay.add(edit self, store: Store, record: [u8]) -> Bool {
   require @history.latest.captures.size == store.netlist.nets.size
   claim @history.latest.captures.size == store.netlist.nets.size
 
-  // A record that isn't for another netlist, and fits the board, adds just its readings, and
-  // adds them to the latest test.
+  // A record that isn't for another netlist, and fits the latest test, adds just its readings,
+  // and adds them to that test.
   claim every batch: Batch, after: List<U128?> {
     if bytes.spells(record, batch)
         and (batch.netlist is none or batch.netlist == store.fingerprint)
@@ -185,28 +187,28 @@ internal fn Replay.add(edit self, store: Store, record: [u8]) -> Bool {
 
   if not add_all(edit @history.latest, store.netlist, batch.captures) { return false }
 
-  // The board keeps the conflict by refusing it, as it did when it was recorded.
+  // The test keeps the conflict by refusing it, as it did when it was recorded.
   reading = batch.conflict else return true
   _ = @history.latest.add(store.netlist, reading) catch e { return e is :conflict(_) }
   false
 }
 
-fn add_all(edit board: Board, netlist: Netlist, entries: [NetPattern]) -> Bool {
-  require board.captures.size == netlist.nets.size
-  claim board.captures.size == netlist.nets.size
+fn add_all(edit test: BoardTest, netlist: Netlist, entries: [NetPattern]) -> Bool {
+  require test.captures.size == netlist.nets.size
+  claim test.captures.size == netlist.nets.size
   claim if result {
-    adds_up(old board.captures, entries, board.captures, netlist)
-      and board.conflicts == old board.conflicts
+    adds_up(old test.captures, entries, test.captures, netlist)
+      and test.conflicts == old test.conflicts
   }
 
   claim every after: List<U128?> {
-    if adds_up(old board.captures, entries, after, netlist) { result and board.captures == after }
+    if adds_up(old test.captures, entries, after, netlist) { result and test.captures == after }
   }
 
   for at, entry in entries {
-    invariant adds_up(old board.captures, entries[..at], board.captures, netlist)
+    invariant adds_up(old test.captures, entries[..at], test.captures, netlist)
 
-    _ = board.add(netlist, entry) catch _ { return false }
+    _ = test.add(netlist, entry) catch _ { return false }
   }
 
   true

@@ -6,7 +6,7 @@ import backoff
 import error
 import io
 import tasks
-import decode/boards { CaptureRefusal }
+import decode/board_tests { CaptureRefusal }
 import decode/histories { History }
 import decode/netlists { NetPattern }
 import server/wal

@@ -20,7 +20,7 @@ pub type StoreError =
   | no_netlist
   | other_netlist
   | damaged_netlist
-  | board_has_other_netlist(board: Text)
+  | board_has_other_netlist(name: Text)
   | unknown_netlist  // The store has lost its netlist, and no board's log says which it was.
 
 // The file `netlist` is this, followed by its checksum.

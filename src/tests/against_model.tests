@@ -140,8 +140,8 @@ fn check_model_reports(all_boards: [ModelBoard]) {
 
   for board in boards {
     expect run_command("history s {board.name}") == board.history()
-    for at, tested in board.tests {
-      expect run_command("show s {board.name} --test {at + 1}").stdout == capture_lines(tested.nets)
+    for at, test in board.tests {
+      expect run_command("show s {board.name} --test {at + 1}").stdout == capture_lines(test.nets)
     }
   }
 }

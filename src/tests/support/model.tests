@@ -49,7 +49,7 @@ fn model_suspects(nets: [ModelNet]) -> List<ModelFault> {
   suspects
 }
 
-fn model_summary(misread: Int, has_conflict: Bool, captured: Int, total: Int) -> Text {
+fn model_headline(misread: Int, has_conflict: Bool, captured: Int, total: Int) -> Text {
   progress = "{captured} of {total} nets captured"
   if misread == 0 and not has_conflict {
     return if captured == total { "pass" } else { "incomplete, {progress}" }
@@ -67,7 +67,7 @@ fn model_summary(misread: Int, has_conflict: Bool, captured: Int, total: Int) ->
 pub fn model_report(name: Str, nets: [ModelNet], conflicts: [Text] = []) -> CommandResult {
   misread = nets.filter(net => net.has_misread())
   captured = nets.count(net => net.capture is not none)
-  summary = model_summary(misread.size, not conflicts.is_empty(), captured, nets.size)
+  headline = model_headline(misread.size, not conflicts.is_empty(), captured, nets.size)
   var details = misread.map(net => "  {net.name} read {net.capture else ""}, expected {net.code}")
 
   suspects = model_suspects(nets)
@@ -104,7 +104,7 @@ pub fn model_report(name: Str, nets: [ModelNet], conflicts: [Text] = []) -> Comm
     } else {
       1
     },
-    stdout: "{name}: {summary}\n" + details.map(line => "{line}\n").join(""),
+    stdout: "{name}: {headline}\n" + details.map(line => "{line}\n").join(""),
   }
 }
 
@@ -169,13 +169,13 @@ pub fn ModelBoard.report(self, at: Int, is_numbered: Bool) -> CommandResult {
 
 pub fn ModelBoard.history(self) -> CommandResult {
   var stdout = "", exit_code = 0, was_bad = Map<Text, Bool>()
-  for at, tested in @tests {
+  for at, test in @tests {
     report = @report(at, true)
     stdout.add(report.stdout)
     exit_code = report.exit_code
-    for net in tested.nets.filter(net => net.capture is not none) {
+    for net in test.nets.filter(net => net.capture is not none) {
       is_bad = net.has_misread()
-      if not is_bad and tested.conflicts.any(line => line.words().has(net.name)) { continue }
+      if not is_bad and test.conflicts.any(line => line.words().has(net.name)) { continue }
 
       if was_bad.get(net.name) == true and not is_bad { stdout.add("  cleared: {net.name}\n") }
       if was_bad.get(net.name) == false and is_bad { stdout.add("  newly misread: {net.name}\n") }
@@ -188,7 +188,7 @@ pub fn ModelBoard.history(self) -> CommandResult {
 
 pub fn model_lot(boards: [ModelBoard]) -> CommandResult {
   standings: List<Text> = boards.map(board => {
-    verdicts = board.tests.map(tested => tested.verdict())
+    verdicts = board.tests.map(test => test.verdict())
     latest = verdicts[verdicts.size - 1]
     if latest == "pass" and verdicts.has("fail") { "pass after failing" } else { latest }
   })
@@ -199,7 +199,7 @@ pub fn model_lot(boards: [ModelBoard]) -> CommandResult {
   var stdout = "{boards.size.with_noun("board")}: {counts.join(", ")}\n"
   for count in reverse 1..boards.size + 1 {
     for at, net in blank_model_test().nets {
-      if boards.count(board => board.tests.any(tested => tested.nets[at].has_misread())) == count {
+      if boards.count(board => board.tests.any(test => test.nets[at].has_misread())) == count {
         stdout.add("  {net.name} misread on {count.with_noun("board")}\n")
       }
     }

@@ -1,4 +1,4 @@
-// What has been captured from a board so far, in one test.
+// One test of a board, with what has been captured in it so far.
 pub module
 
 import u128 { U128 }
@@ -7,7 +7,7 @@ import ./patterns { Pattern, VectorCount }
 
 // `captures` has what each net of the netlist first read, or none if it hasn't been captured yet.
 // `conflicts` has the later readings that differed, in the order that they came.
-pub type Board {
+pub type BoardTest {
   pub readonly captures: List<U128?>,
   pub readonly captured_count: Size = 0,
   pub readonly conflicts: List<NetPattern> = [],
@@ -19,12 +19,12 @@ pub type CaptureRefusal =
   | wrong_length(expected: VectorCount)
   | conflict(saved: Pattern)
 
-pub fn Board.new(netlist: Netlist) -> Board {
+pub fn BoardTest.new(netlist: Netlist) -> BoardTest {
   claim result.captures.size == netlist.nets.size
   claim every capture in result.captures { capture is none }
   claim result.conflicts.is_empty()
 
-  Board { captures: netlist.nets.map(_ => none) }
+  BoardTest { captures: netlist.nets.map(_ => none) }
 }
 
 // The entry has a bit for each vector, and names a net that has no other capture.
@@ -54,9 +54,9 @@ pub spec fn with_conflict(conflicts: [NetPattern], entry: NetPattern?) -> [NetPa
   }
 }
 
-// Returns false if the board already had this very capture, as it does when a station sends one
+// Returns false if the test already had this very capture, as it does when a station sends one
 // again after a crash. One that conflicts is refused, but it's first added to `conflicts`.
-pub fn Board.add(edit self, netlist: Netlist, entry: NetPattern) -> Bool fails CaptureRefusal {
+pub fn BoardTest.add(edit self, netlist: Netlist, entry: NetPattern) -> Bool fails CaptureRefusal {
   require @captures.size == netlist.nets.size
   claim @captures.size == old @captures.size
 
@@ -105,7 +105,7 @@ pub spec fn holds(captures: [U128?], entry: NetPattern, netlist: Netlist) -> Boo
 }
 
 // Returns the captures in the netlist's order.
-pub fn Board.entries(self, netlist: Netlist) -> List<NetPattern> {
+pub fn BoardTest.entries(self, netlist: Netlist) -> List<NetPattern> {
   require @captures.size == netlist.nets.size
   claim result.size == @captured_count
   claim every entry in result { holds(@captures, entry, netlist) }
