@@ -10,7 +10,7 @@ import decode/lots { Lot }
 import decode/netlists { Netlist }
 import storage/capture_logs { LogError }
 import storage/stores { Store }
-import ./lines { Batches }
+import ./lines { BatchReader }
 import ./messages { Failure, no_captures, refused_line }
 import ./reports
 
@@ -51,7 +51,7 @@ fn read_netlist(take input: io.Reader) -> Netlist {
 }
 
 pub fn record(folder: Path, name: BoardName, take input: io.Reader) {
-  var batches = Batches.new(input)
+  var batches = BatchReader.new(input)
   capture_logs.record(
     stores.open(folder),
     name,

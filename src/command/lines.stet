@@ -45,13 +45,13 @@ internal fn is_printable(name: Str) -> Bool {
 internal fn format(entry: NetPattern) -> Text { "{entry.net} {entry.pattern.digits()}\n" }
 
 // Reads captures in batches, so that lines that arrive together can share a sync.
-internal type Batches { input: io.Reader, line_number: Size = 0, bad_line: Failure? = none }
+internal type BatchReader { input: io.Reader, line_number: Size = 0, bad_line: Failure? = none }
 
-internal fn Batches.new(take input: io.Reader) -> Batches { Batches { input } }
+internal fn BatchReader.new(take input: io.Reader) -> BatchReader { BatchReader { input } }
 
 // Returns the captures that have arrived, and waits only if none has. A bad line ends its batch,
 // and fails the next call.
-internal fn Batches.next(edit self) -> List<NetPattern>? {
+internal fn BatchReader.next(edit self) -> List<NetPattern>? {
   var batch = List<NetPattern>()
   while @bad_line is none and (batch.is_empty() or @input.buffered().has('\n')) {
     line = @input.read_line() else break

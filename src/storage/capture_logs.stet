@@ -10,7 +10,7 @@ import decode/board_tests { CaptureRefusal }
 import decode/histories { History }
 import decode/netlists { NetPattern }
 import server/wal
-import ./batches { Replay }
+import ./records { Replay }
 import ./receipts { Receipt }
 import ./stores { Store, StoreError }
 
@@ -111,18 +111,18 @@ fn run_writer() { wal.run_writer(_ => false, _ => false) }
 fn record_start(edit history: History, edit receipt: Receipt, store: Store) -> Size {
   // The log gets the test's record once, and nothing else.
   claim wal.write.calls.size <= 1
-  claim before wal.write(record) { last batches.start_test returned made and made == record }
+  claim before wal.write(record) { last records.start_test returned made and made == record }
 
   // That's durable before the receipt is saved, and both are before this returns.
   claim before Receipt.note(_, _) {
-    last batches.start_test returned made and any save(record) returned _ { record == made }
+    last records.start_test returned made and any save(record) returned _ { record == made }
   }
 
   claim if succeeds {
     Receipt.note returned _ and result == history.latest_number()
   }
 
-  made = batches.start_test(edit history, store)
+  made = records.start_test(edit history, store)
   save(made)
   if made is some(record) { receipt.follow(record, history.captured_count()) }
   receipt.note(history.captured_count())
@@ -162,12 +162,12 @@ fn record_batch<E>(
   // The log gets the batch's record once, and nothing else.
   claim wal.write.calls.size <= 1
   claim before wal.write(record) {
-    last batches.accept returned accepted and accepted.record == record
+    last records.accept returned accepted and accepted.record == record
   }
 
   // The station is told of just the captures that were accepted, and only once they're durable.
   claim before tell_station(confirmed, _) {
-    last batches.accept(entries: entries) returned accepted
+    last records.accept(entries: entries) returned accepted
       and entries == batch
       and confirmed == batch[..accepted.count]
       and any save(record) returned _ { record == accepted.record }
@@ -183,7 +183,7 @@ fn record_batch<E>(
   // A refusal waits for all of that too, so a conflict is durable before the station hears of it.
   claim if fails LogError.refused(_, _) { tell_station called }
 
-  accepted = batches.accept(edit history.latest, store, batch)
+  accepted = records.accept(edit history.latest, store, batch)
   save(accepted.record)
   if accepted.record is some(record) { receipt.follow(record, history.captured_count()) }
   receipt.note(history.captured_count())

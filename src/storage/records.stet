@@ -9,8 +9,8 @@ import decode/histories { History, is_retest_of }
 import decode/netlists { NetPattern, Netlist }
 import ./stores { Fingerprint, Store }
 
-// A record of the log, which holds the captures that shared one sync, or else starts a test.
-data Batch {
+// What a record's bytes spell. It holds the captures that shared one sync, or else starts a test.
+data SavedRecord {
   captures: List<NetPattern>,
   netlist: Fingerprint? = none,  // The first release didn't save this.
   // a reading that came after them, and differed from its net's first
@@ -18,7 +18,7 @@ data Batch {
   starts_test: Bool = false,  // The records after this one belong to the next test.
 }
 
-Batch is Bytes { is_saved = true }
+SavedRecord is Bytes { is_saved = true }
 
 // `after` has the captures of `before` and those of the entries, and no others.
 spec fn adds_up(before: [U128?], entries: [NetPattern], after: [U128?], netlist: Netlist) -> Bool {
@@ -31,15 +31,15 @@ spec fn adds_up(before: [U128?], entries: [NetPattern], after: [U128?], netlist:
     }
 }
 
-// The batch takes a test from the captures `before` to those `after`.
-spec fn leads_to(before: [U128?], batch: Batch, after: [U128?], netlist: Netlist) -> Bool {
-  not batch.starts_test
-    and adds_up(before, batch.captures, after, netlist)
-    and if batch.conflict is some(reading) { conflicts_with(after, reading, netlist) }
+// The record takes a test from the captures `before` to those `after`.
+spec fn leads_to(before: [U128?], saved: SavedRecord, after: [U128?], netlist: Netlist) -> Bool {
+  not saved.starts_test
+    and adds_up(before, saved.captures, after, netlist)
+    and if saved.conflict is some(reading) { conflicts_with(after, reading, netlist) }
 }
 
-spec fn is_bare_start(batch: Batch) -> Bool {
-  batch.starts_test and batch.captures.is_empty() and batch.conflict is none
+spec fn is_bare_start(saved: SavedRecord) -> Bool {
+  saved.starts_test and saved.captures.is_empty() and saved.conflict is none
 }
 
 internal data Accepted {
@@ -66,11 +66,11 @@ internal fn accept(edit test: BoardTest, store: Store, entries: [NetPattern]) ->
 
   claim match result.record {
     none => test.captures == old test.captures and test.conflicts == old test.conflicts
-    some(record) => any batch: Batch {
-      bytes.spells(record, batch)
-        and batch.netlist == store.fingerprint
-        and leads_to(old test.captures, batch, test.captures, store.netlist)
-        and test.conflicts == with_conflict(old test.conflicts, batch.conflict)
+    some(record) => any saved: SavedRecord {
+      bytes.spells(record, saved)
+        and saved.netlist == store.fingerprint
+        and leads_to(old test.captures, saved, test.captures, store.netlist)
+        and test.conflicts == with_conflict(old test.conflicts, saved.conflict)
     }
   }
 
@@ -90,8 +90,8 @@ internal fn accept(edit test: BoardTest, store: Store, entries: [NetPattern]) ->
 
   conflict: NetPattern? = test.conflicts.get(known_conflicts)
   if fresh.is_empty() and conflict is none { return Accepted { count, refusal, record: none } }
-  batch = Batch { captures: fresh, netlist: store.fingerprint, conflict }
-  Accepted { count, refusal, record: bytes.encode(batch) }
+  saved = SavedRecord { captures: fresh, netlist: store.fingerprint, conflict }
+  Accepted { count, refusal, record: bytes.encode(saved) }
 }
 
 // Starts the board's next test, and returns what to add to the log. Returns none if the latest test
@@ -100,13 +100,13 @@ internal fn start_test(edit history: History, store: Store) -> List<u8>? {
   claim (result is none) == (old history.latest.captured_count == 0)
   claim match result {
     none => history == old history
-    some(record) => is_retest_of(old history, history, store.netlist) and any batch: Batch {
-      bytes.spells(record, batch) and batch.netlist == store.fingerprint and is_bare_start(batch)
+    some(record) => is_retest_of(old history, history, store.netlist) and any saved: SavedRecord {
+      bytes.spells(record, saved) and saved.netlist == store.fingerprint and is_bare_start(saved)
     }
   }
 
   if not history.start_test(store.netlist) { return none }
-  bytes.encode(Batch { captures: [], netlist: store.fingerprint, starts_test: true })
+  bytes.encode(SavedRecord { captures: [], netlist: store.fingerprint, starts_test: true })
 }
 
 // What a log's records have added up to so far.
@@ -125,24 +125,24 @@ internal fn Replay.add(edit self, store: Store, record: [u8]) -> Bool {
 
   // A record that isn't for another netlist, and fits the latest test, adds just its readings,
   // and adds them to that test.
-  claim every batch: Batch, after: List<U128?> {
-    if bytes.spells(record, batch)
-        and (batch.netlist is none or batch.netlist == store.fingerprint)
-        and leads_to(old @history.latest.captures, batch, after, store.netlist) {
+  claim every saved: SavedRecord, after: List<U128?> {
+    if bytes.spells(record, saved)
+        and (saved.netlist is none or saved.netlist == store.fingerprint)
+        and leads_to(old @history.latest.captures, saved, after, store.netlist) {
       result
         and @history.earlier == old @history.earlier
         and @history.latest.captures == after
         and @history.latest.conflicts
-          == with_conflict(old @history.latest.conflicts, batch.conflict)
+          == with_conflict(old @history.latest.conflicts, saved.conflict)
         and @has_other_netlist == old @has_other_netlist
     }
   }
 
   // One that starts a test does just that, if the latest has captures.
-  claim every batch: Batch {
-    if bytes.spells(record, batch)
-        and batch.netlist == store.fingerprint
-        and is_bare_start(batch)
+  claim every saved: SavedRecord {
+    if bytes.spells(record, saved)
+        and saved.netlist == store.fingerprint
+        and is_bare_start(saved)
         and old @history.latest.captured_count > 0 {
       result
         and is_retest_of(old @history, @history, store.netlist)
@@ -151,8 +151,8 @@ internal fn Replay.add(edit self, store: Store, record: [u8]) -> Bool {
   }
 
   // One that's for another netlist adds none, and that's never forgotten.
-  claim every batch: Batch {
-    if bytes.spells(record, batch) and batch.netlist is some(other) and other != store.fingerprint {
+  claim every saved: SavedRecord {
+    if bytes.spells(record, saved) and saved.netlist is some(other) and other != store.fingerprint {
       @has_other_netlist and @history == old @history
     }
   }
@@ -161,34 +161,34 @@ internal fn Replay.add(edit self, store: Store, record: [u8]) -> Bool {
 
   // No record or reading is passed over without a word, and none changes an earlier test.
   claim if result and not @has_other_netlist {
-    bytes.try_decode<Batch>(record) is some(batch)
-      and if batch.starts_test {
-        is_bare_start(batch) and is_retest_of(old @history, @history, store.netlist)
+    bytes.try_decode<SavedRecord>(record) is some(saved)
+      and if saved.starts_test {
+        is_bare_start(saved) and is_retest_of(old @history, @history, store.netlist)
       } else {
         @history.earlier == old @history.earlier
-          and leads_to(old @history.latest.captures, batch, @history.latest.captures, store.netlist)
+          and leads_to(old @history.latest.captures, saved, @history.latest.captures, store.netlist)
           and @history.latest.conflicts
-            == with_conflict(old @history.latest.conflicts, batch.conflict)
+            == with_conflict(old @history.latest.conflicts, saved.conflict)
       }
   }
 
-  batch = bytes.try_decode<Batch>(record) else return false
-  if batch.netlist is some(fingerprint) and fingerprint != store.fingerprint {
+  saved = bytes.try_decode<SavedRecord>(record) else return false
+  if saved.netlist is some(fingerprint) and fingerprint != store.fingerprint {
     @has_other_netlist = true
     return true
   }
 
-  if batch.netlist is not none { @has_this_netlist = true }
-  if batch.starts_test {
-    return batch.captures.is_empty()
-      and batch.conflict is none
+  if saved.netlist is not none { @has_this_netlist = true }
+  if saved.starts_test {
+    return saved.captures.is_empty()
+      and saved.conflict is none
       and @history.start_test(store.netlist)
   }
 
-  if not add_all(edit @history.latest, store.netlist, batch.captures) { return false }
+  if not add_all(edit @history.latest, store.netlist, saved.captures) { return false }
 
   // The test keeps the conflict by refusing it, as it did when it was recorded.
-  reading = batch.conflict else return true
+  reading = saved.conflict else return true
   _ = @history.latest.add(store.netlist, reading) catch e { return e is :conflict(_) }
   false
 }

@@ -15,13 +15,13 @@ test "each test's records replay to that test" {
 
 test "a test's start isn't replayed if it follows an empty test, or has readings" {
   store = sample_store()
-  start = Batch { captures: [], starts_test: true }
+  start = SavedRecord { captures: [], starts_test: true }
   var replay = Replay.new(store)
   expect not replay.add(store, bytes.encode(start))
 
-  expect replay.add(store, bytes.encode(Batch { captures: [entry("A=01")] }))
-  expect not replay.add(store, bytes.encode(Batch { ..start, captures: [entry("B=10")] }))
-  expect not replay.add(store, bytes.encode(Batch { ..start, conflict: entry("A=11") }))
+  expect replay.add(store, bytes.encode(SavedRecord { captures: [entry("A=01")] }))
+  expect not replay.add(store, bytes.encode(SavedRecord { ..start, captures: [entry("B=10")] }))
+  expect not replay.add(store, bytes.encode(SavedRecord { ..start, conflict: entry("A=11") }))
   expect replay.add(store, bytes.encode(start))
   expect not replay.add(store, bytes.encode(start))
 }
