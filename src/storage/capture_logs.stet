@@ -123,9 +123,7 @@ fn record_start(edit history: History, edit receipt: Receipt, store: Store) -> S
   }
 
   made = records.start_test(edit history, store)
-  save(made)
-  if made is some(record) { receipt.follow(record, history.captured_count()) }
-  receipt.note(history.captured_count())
+  save_with_receipt(made, history, edit receipt)
   history.latest_number()
 }
 
@@ -184,9 +182,7 @@ fn record_batch<E>(
   claim if fails LogError.refused(_, _) { tell_station called }
 
   accepted = records.accept(edit history.latest, store, batch)
-  save(accepted.record)
-  if accepted.record is some(record) { receipt.follow(record, history.captured_count()) }
-  receipt.note(history.captured_count())
+  save_with_receipt(accepted.record, history, edit receipt)
   tell_station(batch[..accepted.count], confirm)
   if accepted.refusal is some(refusal) { fail LogError.refused(batch[accepted.count].net, refusal) }
 }
@@ -194,6 +190,13 @@ fn record_batch<E>(
 // Claims can't name a callback, so they name this.
 fn tell_station<E>(confirmed: [NetPattern], confirm: fn([NetPattern]) fails E) {
   confirm(confirmed)
+}
+
+// `history` already has what the record adds.
+fn save_with_receipt(record: List<u8>?, history: History, edit receipt: Receipt) {
+  save(record)
+  if record is some(contents) { receipt.follow(contents, history.captured_count()) }
+  receipt.note(history.captured_count())
 }
 
 // Waits even if there's nothing new, since what was replayed after a crash may not be durable yet.
