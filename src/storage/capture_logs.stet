@@ -11,7 +11,7 @@ import decode/histories { History }
 import decode/netlists { NetPattern }
 import server/wal
 import ./records { Replay }
-import ./receipts { Receipt }
+import ./receipts { LogCheck, Receipt, ReceiptFile }
 import ./stores { Store, StoreError }
 
 // Only `record_batch` and `record_start` add to a log, and only the first tells the station, so its
@@ -28,6 +28,12 @@ pub type LogError =
   | other_netlist
   | busy
   | not_saved
+
+// A board whose log this run has open.
+data OpenBoard { history: History, log_checksum: u32, receipt_file: ReceiptFile }
+
+// A log is unstarted if there's none, or if its first run was cut short before it had any contents.
+type LogState = unstarted | started | damaged
 
 const log_name = "captures"
 const log_halves: List<Text> = ["captures.0", "captures.1"]
@@ -49,12 +55,9 @@ pub fn record<E>(
 
   if is_unused_dot_name(store, name) { fail LogError.dot_name }
 
-  var (log, history, receipt) = open_log(store, name)
+  var (log, board) = open_log(store, name)
   with wal.Wal = edit log {
-    tasks.cancel_when(
-      () => record_all(edit history, edit receipt, store, next_batch, confirm),
-      run_writer,
-    )
+    tasks.cancel_when(() => record_all(edit board, store, next_batch, confirm), run_writer)
   }
 }
 
@@ -71,36 +74,41 @@ pub fn retest(store: Store, name: Str) -> Size? {
 
   if read(store, name).captured_count() == 0 { return none }
 
-  var (log, history, receipt) = open_log(store, name)
+  var (log, board) = open_log(store, name)
   with wal.Wal = edit log {
-    tasks.cancel_when(() => record_start(edit history, edit receipt, store), run_writer)
+    tasks.cancel_when(() => record_start(edit board, store), run_writer)
   }
 }
 
 // The log keeps other runs out until it's closed.
-fn open_log(store: Store, name: Str) -> (wal.Writer, History, Receipt) {
+fn open_log(store: Store, name: Str) -> (wal.Writer, OpenBoard) {
   // The second call also syncs the store's folder, so that no capture can outlast the netlist.
   io.make_folders(receipts.folder(store), durable: false)
   io.make_folders("{store.folder}/boards")
 
   // This comes first, since opening a log that was emptied would start a new one in its place.
   folder = board_folder(store, name)
-  var receipt = receipts.read(store, name) else fail LogError.damaged
-  _ = is_started(folder, receipt)
+  receipt = receipts.read(store, name)
+  if state_of(folder, receipt) is :damaged { fail LogError.damaged }
 
-  var replay = Replay.new(store)
+  var replay = Replay.new(store), check = LogCheck.new(receipt)
   var log = wal.open(
     folder,
     log_name,
-    saved => follow(edit replay, edit receipt, store, saved),
+    saved => follow(edit replay, edit check, store, saved),
   ) catch e {
     fail_to_open(e)
   }
 
-  check_receipt(receipt, replay)
-  history = history_of(replay)
+  check_receipt(check, replay)
+  board = OpenBoard {
+    history: history_of(replay),
+    log_checksum: check.checksum_so_far,
+    receipt_file: ReceiptFile.new(store, name, receipt),
+  }
+
   log.disable_checkpoints()
-  (log, history, receipt)
+  (log, board)
 }
 
 // Canceling this closes the log and notes its length, so that a lost end is noticed.
@@ -108,51 +116,47 @@ fn run_writer() { wal.run_writer(_ => false, _ => false) }
 
 // If no test needs starting, the latest is still made durable, since a crash may have cut its start
 // short.
-fn record_start(edit history: History, edit receipt: Receipt, store: Store) -> Size {
+fn record_start(edit board: OpenBoard, store: Store) -> Size {
   // The log gets the test's record once, and nothing else.
   claim wal.write.calls.size <= 1
   claim before wal.write(record) { last records.start_test returned made and made == record }
 
   // That's durable before the receipt is saved, and both are before this returns.
-  claim before Receipt.note(_, _) {
+  claim before ReceiptFile.note(_, _, _) {
     last records.start_test returned made and any save(record) returned _ { record == made }
   }
 
   claim if succeeds {
-    Receipt.note returned _ and result == history.latest_number()
+    ReceiptFile.note returned _ and result == board.history.latest_number()
   }
 
-  made = records.start_test(edit history, store)
-  save_with_receipt(made, history, edit receipt)
-  history.latest_number()
+  made = records.start_test(edit board.history, store)
+  save_with_receipt(edit board, made)
+  board.history.latest_number()
 }
 
 fn record_all<E>(
-  edit history: History,
-  edit receipt: Receipt,
+  edit board: OpenBoard,
   store: Store,
   next_batch: fn() -> List<NetPattern>? fails E,
   confirm: fn([NetPattern]) fails E,
 ) {
   // Whatever was sent, a run that succeeds has noted all of the board's captures in its receipt.
   claim if succeeds {
-    last Receipt.note(captures: noted) returned _ and noted == history.captured_count()
+    last ReceiptFile.note(captures: noted) returned _ and noted == board.history.captured_count()
   }
 
-  claim before Receipt.note(_, _) { last wal.wait_synced returned true }
+  claim before ReceiptFile.note(_, _, _) { last wal.wait_synced returned true }
 
-  while next_batch() is some(batch) {
-    record_batch(edit history, edit receipt, store, batch, confirm)
-  }
+  while next_batch() is some(batch) { record_batch(edit board, store, batch, confirm) }
 
   // The receipt may be missing or out of date, and there may have been no batch to renew it.
   wait_until_durable()
-  receipt.note(history.captured_count())
+  note_receipt(edit board)
 }
 
 fn record_batch<E>(
-  edit history: History,
-  edit receipt: Receipt,
+  edit board: OpenBoard,
   store: Store,
   batch: [NetPattern],
   confirm: fn([NetPattern]) fails E,
@@ -172,8 +176,8 @@ fn record_batch<E>(
   }
 
   // The receipt counts them in between, so that it's never ahead of the log or behind the station.
-  claim before Receipt.note(_, _) { save returned _ }
-  claim before tell_station(_, _) { Receipt.note returned _ }
+  claim before ReceiptFile.note(_, _, _) { save returned _ }
+  claim before tell_station(_, _) { ReceiptFile.note returned _ }
   claim if succeeds {
     any tell_station(confirmed, _) returned _ { confirmed == batch }
   }
@@ -181,8 +185,8 @@ fn record_batch<E>(
   // A refusal waits for all of that too, so a conflict is durable before the station hears of it.
   claim if fails LogError.refused(_, _) { tell_station called }
 
-  accepted = records.accept(edit history.latest, store, batch)
-  save_with_receipt(accepted.record, history, edit receipt)
+  accepted = records.accept(edit board.history.latest, store, batch)
+  save_with_receipt(edit board, accepted.record)
   tell_station(batch[..accepted.count], confirm)
   if accepted.refusal is some(refusal) { fail LogError.refused(batch[accepted.count].net, refusal) }
 }
@@ -192,11 +196,20 @@ fn tell_station<E>(confirmed: [NetPattern], confirm: fn([NetPattern]) fails E) {
   confirm(confirmed)
 }
 
-// `history` already has what the record adds.
-fn save_with_receipt(record: List<u8>?, history: History, edit receipt: Receipt) {
+// The board's history already has what the record adds.
+fn save_with_receipt(edit board: OpenBoard, record: List<u8>?) {
   save(record)
-  if record is some(contents) { receipt.follow(contents, history.captured_count()) }
-  receipt.note(history.captured_count())
+  if record is some(contents) {
+    board.log_checksum = receipts.checksum_with(board.log_checksum, contents)
+  }
+
+  note_receipt(edit board)
+}
+
+fn note_receipt(edit board: OpenBoard) {
+  claim before ReceiptFile.note(_, _, noted) { noted == old board.log_checksum }
+
+  board.receipt_file.note(board.history.captured_count(), board.log_checksum)
 }
 
 // Waits even if there's nothing new, since what was replayed after a crash may not be durable yet.
@@ -242,15 +255,19 @@ fn read_log(store: Store, name: Str) -> Replay {
   if is_unused_dot_name(store, name) { return Replay.new(store) }
 
   // The receipt is read first, so that a recorder can't put it ahead of the log that's read.
-  read_against(receipts.read(store, name) else fail LogError.damaged, store, name)
+  read_against(receipts.read(store, name), store, name)
 }
 
 fn read_against(receipt: Receipt, store: Store, name: Str) -> Replay {
   folder = board_folder(store, name)
-  if not is_started(folder, receipt) { return Replay.new(store) }
+  match state_of(folder, receipt) {
+    :unstarted => return Replay.new(store)
+    :damaged => fail LogError.damaged
+    :started => {}
+  }
 
   // A read is busy if a recorder changed the log under it, as one does when it starts.
-  (replay, followed) = backoff.retry(
+  (replay, check) = backoff.retry(
     () => read_once(folder, store, receipt),
     should_retry: e => e.cause is :busy,
     max_attempts: 10,
@@ -259,7 +276,7 @@ fn read_against(receipt: Receipt, store: Store, name: Str) -> Replay {
     fail_to_open(e)
   }
 
-  check_receipt(followed, replay)
+  check_receipt(check, replay)
 
   // A recorder may have written captures and not yet synced them. Nothing may be reported that a
   // power loss could take back.
@@ -267,36 +284,33 @@ fn read_against(receipt: Receipt, store: Store, name: Str) -> Replay {
   replay
 }
 
-fn read_once(folder: Path, store: Store, take receipt: Receipt) -> (Replay, Receipt) {
-  var replay = Replay.new(store), followed = receipt
-  wal.read(folder, log_name, saved => follow(edit replay, edit followed, store, saved))
-  (replay, followed)
+fn read_once(folder: Path, store: Store, receipt: Receipt) -> (Replay, LogCheck) {
+  var replay = Replay.new(store), check = LogCheck.new(receipt)
+  wal.read(folder, log_name, saved => follow(edit replay, edit check, store, saved))
+  (replay, check)
 }
 
 // Takes the log's next record, and returns false if it can't be replayed.
-fn follow(edit replay: Replay, edit receipt: Receipt, store: Store, record: [u8]) -> Bool {
+fn follow(edit replay: Replay, edit check: LogCheck, store: Store, record: [u8]) -> Bool {
   if not replay.add(store, record) { return false }
-  receipt.follow(record, replay.history.captured_count())
+  check.follow(record, replay.history.captured_count())
   true
 }
 
-// Returns false if the board's first run was cut short before its log had any contents, or there
-// was none. Fails if the log has lost a file, or has lost its contents.
-fn is_started(folder: Path, receipt: Receipt) -> Bool {
+// Goes by the receipt and by which files the log has, and reads no record.
+fn state_of(folder: Path, receipt: Receipt) -> LogState {
+  if receipt is :damaged { return :damaged }
+
   files = io.list(folder) catch io.Error { reason: :missing, .. } { [] }
   if files.any(file => log_halves.has(file.name) and file.stat.size > 0) {
     // Both are made before either is written, though that may have been since they were listed.
-    for half in log_halves {
-      if not io.exists("{folder}/{half}") { fail LogError.damaged }
-    }
-
-    return true
+    return if log_halves.all(half => io.exists("{folder}/{half}")) { :started } else { :damaged }
   }
 
-  // A board from the first release has no receipt, but has the note if its log was closed.
+  // A receipt shows that the log once had contents. A board from the first release has none, but
+  // has the note if its log was closed.
   has_note = files.any(file => file.name == closing_note)
-  if has_note or not receipt.is_met { fail LogError.damaged }
-  false
+  if has_note or receipt is not :missing { :damaged } else { :unstarted }
 }
 
 // Other programs leave dot files in receipts/, and so does a save that's cut short. So a dot name
@@ -336,8 +350,8 @@ fn may_be_folder(path: Path) -> Bool {
 fn board_folder(store: Store, name: Str) -> Path { "{store.folder}/boards/{name}" }
 
 // Another netlist's captures aren't counted, so such a log can't be checked.
-fn check_receipt(receipt: Receipt, replay: Replay) {
-  if not replay.has_other_netlist and not receipt.is_met { fail LogError.damaged }
+fn check_receipt(check: LogCheck, replay: Replay) {
+  if not replay.has_other_netlist and not check.has_matched { fail LogError.damaged }
 }
 
 fn history_of(take replay: Replay) -> History {
