@@ -9,6 +9,7 @@ import decode/histories { History }
 import decode/lots { Lot }
 import decode/netlists { Netlist }
 import storage/capture_logs { LogError }
+import storage/recording
 import storage/stores { Store }
 import ./lines { BatchReader }
 import ./messages { Failure, no_captures, refused_line }
@@ -52,7 +53,7 @@ fn read_netlist(take input: io.Reader) -> Netlist {
 
 pub fn record(folder: Path, name: BoardName, take input: io.Reader) {
   var batches = BatchReader.new(input)
-  capture_logs.record(
+  recording.record(
     stores.open(folder),
     name,
     () => batches.next(),
@@ -61,7 +62,7 @@ pub fn record(folder: Path, name: BoardName, take input: io.Reader) {
 }
 
 pub fn retest(folder: Path, name: BoardName) {
-  started = capture_logs.retest(stores.open(folder), name) catch failure {
+  started = recording.retest(stores.open(folder), name) catch failure {
     message: Text = match failure {
       LogError(:not_saved) => "the disk didn't confirm the new test, so run `retest` again"
       system.FsError(e) => "the new test couldn't be saved: {e}"
