@@ -8,9 +8,11 @@ import decode/faults
 import decode/histories { History }
 import decode/lots { Lot }
 import decode/netlists { Netlist }
+import storage/boards
 import storage/capture_logs { LogError }
 import storage/recording
 import storage/stores { Store }
+import storage/vouching
 import ./lines { BatchReader }
 import ./messages { Failure, no_captures, refused_line }
 import ./reports
@@ -32,7 +34,7 @@ fn is_board_name(name: Str) -> Bool {
 
 pub fn load(folder: Path, take input: io.Reader) {
   netlist = read_netlist(input)
-  stores.create(folder, netlist, store => capture_logs.check_netlist(store))
+  stores.create(folder, netlist, store => vouching.check_netlist(store))
   nets = netlist.nets.size.with_noun("net", "nets")
   io.write_stdout("loaded {nets}, {netlist.vectors.with_noun("vector", "vectors")}\n")
 }
@@ -79,9 +81,7 @@ pub fn retest(folder: Path, name: BoardName) {
 // Shows the latest test unless another's number is given.
 pub fn show(folder: Path, name: BoardName, test_number: Int?) {
   store = stores.open(folder)
-  tests = capture_logs.read(store, name)
-  if tests.captured_count() == 0 { fail no_captures(name) }
-
+  tests = boards.read(store, name) else fail no_captures(name)
   number = test_number else tests.latest_number()
   test = tests.get(number) else fail Failure { message: "{name} has no test {number}" }
   entries = test.entries(store.netlist)
@@ -127,21 +127,17 @@ pub fn summary(folder: Path) -> Outcome {
 // Gives `report` each named board, or every board if none is named, and judges each by its latest
 // test. A board that can't be read doesn't hold back the others.
 fn judge_boards<E>(store: Store, named: [BoardName], report: fn(Str, History) fails E) -> Outcome {
-  names: List<Text> = if named.is_empty() {
-    capture_logs.board_names(store)
-  } else {
-    named.map(name => name)
-  }
+  names: List<Text> = if named.is_empty() { boards.names(store) } else { named.map(name => name) }
 
   var has_error = false, has_all_passed = true
   for name in names {
-    tests = messages.worded(() => capture_logs.read(store, name)) catch e {
+    found = messages.worded(() => boards.read(store, name)) catch e {
       messages.print_error("{name}: {e.message}")
       has_error = true
       continue
     }
 
-    if tests.captured_count() == 0 {
+    tests = found else {
       if named.is_empty() { continue }
       messages.print_error(no_captures(name).message)
       has_error = true

@@ -8,9 +8,9 @@ import io
 import decode/board_tests { CaptureRefusal }
 import decode/histories { History }
 import server/wal
-import ./records { Replay }
 import ./receipts { LogCheck, Receipt, ReceiptFile }
-import ./stores { Store, StoreError }
+import ./records { Replay }
+import ./stores { Store }
 
 pub type LogError =
   | refused(net: Text, CaptureRefusal)
@@ -30,14 +30,18 @@ const log_name = "captures"
 const log_halves: List<Text> = ["captures.0", "captures.1"]
 const closing_note = "captures.end"
 
+internal fn boards_folder(store: Store) -> Path { "{store.folder}/boards" }
+
+internal fn folder_of(store: Store, name: Str) -> Path { "{boards_folder(store)}/{name}" }
+
 // The log keeps other runs out until it's closed.
 internal fn open(store: Store, name: Str) -> (wal.Writer, OpenBoard) {
   // The second call also syncs the store's folder, so that no capture can outlast the netlist.
   io.make_folders(receipts.folder(store), durable: false)
-  io.make_folders("{store.folder}/boards")
+  io.make_folders(boards_folder(store))
 
   // This comes first, since opening a log that was emptied would start a new one in its place.
-  folder = board_folder(store, name)
+  folder = folder_of(store, name)
   receipt = receipts.read(store, name)
   if state_of(folder, receipt) is :damaged { fail LogError.damaged }
 
@@ -61,36 +65,20 @@ internal fn open(store: Store, name: Str) -> (wal.Writer, OpenBoard) {
   (log, board)
 }
 
-// Returns the board's tests. If it was never recorded, that's one with no captures.
-pub fn read(store: Store, name: Str) -> History { history_of(read_log(store, name)) }
-
-// Fails unless the boards show that the store's netlist is the one that they were recorded against,
-// or there are no captures to tell.
-pub fn check_netlist(store: Store) {
-  var has_captures = false, is_vouched_for = false
-  for name in board_names(store) {
-    replay = read_log(store, name) catch LogError.damaged {
-      has_captures = true
-      continue
-    }
-
-    if replay.has_other_netlist { fail StoreError.board_has_other_netlist(name) }
-    if replay.has_this_netlist { is_vouched_for = true }
-    if replay.history.captured_count() > 0 { has_captures = true }
-  }
-
-  if has_captures and not is_vouched_for { fail StoreError.unknown_netlist }
-}
-
-fn read_log(store: Store, name: Str) -> Replay {
-  if is_unused_dot_name(store, name) { return Replay.new(store) }
-
+// If the board was never recorded, this is a replay of no records.
+internal fn read(store: Store, name: Str) -> Replay {
   // The receipt is read first, so that a recorder can't put it ahead of the log that's read.
   read_against(receipts.read(store, name), store, name)
 }
 
+// Returns whether this board's log has the records that a receipt was saved for.
+internal fn has_records_of(receipt: Receipt, store: Store, name: Str) -> Bool {
+  _ = read_against(receipt, store, name) catch LogError.damaged { return false }
+  true
+}
+
 fn read_against(receipt: Receipt, store: Store, name: Str) -> Replay {
-  folder = board_folder(store, name)
+  folder = folder_of(store, name)
   match state_of(folder, receipt) {
     :unstarted => return Replay.new(store)
     :damaged => fail LogError.damaged
@@ -144,48 +132,12 @@ fn state_of(folder: Path, receipt: Receipt) -> LogState {
   if has_note or receipt is not :missing { :damaged } else { :unstarted }
 }
 
-// Other programs leave dot files in receipts/, and so does a save that's cut short. So a dot name
-// is a board's only if it has a folder, or a sound receipt of its own.
-internal fn is_unused_dot_name(store: Store, name: Str) -> Bool {
-  if not name.starts_with(".") or io.stat(board_folder(store, name))?.kind == :folder {
-    return false
-  }
-
-  receipt = receipts.read_if_sound(store, name) else return true
-  board_names(store).any(board => {
-    receipts.is_named_as_save_of(name, board) and has_log_for(receipt, store, board)
-  })
-}
-
-fn has_log_for(receipt: Receipt, store: Store, name: Str) -> Bool {
-  _ = read_against(receipt, store, name) catch LogError.damaged { return false }
-  true
-}
-
-// Returns the names in order. One has no captures if its first run saved none, or if it's only a
-// stray dot file's.
-pub fn board_names(store: Store) -> List<Text> {
-  listed = io.list_names("{store.folder}/boards") catch io.Error { reason: :missing, .. } { [] }
-  folders = listed.filter(name => may_be_folder(board_folder(store, name)))
-  var names = (folders + receipts.file_names(store)).sorted()
-  names.dedup()
-  names
-}
-
-// What can't be looked up is listed, so that the failure is reported for that board alone.
-fn may_be_folder(path: Path) -> Bool {
-  stat = io.stat(path) catch _ { return true }
-  stat?.kind == :folder
-}
-
-fn board_folder(store: Store, name: Str) -> Path { "{store.folder}/boards/{name}" }
-
 // Another netlist's captures aren't counted, so such a log can't be checked.
 fn check_receipt(check: LogCheck, replay: Replay) {
   if not replay.has_other_netlist and not check.has_matched { fail LogError.damaged }
 }
 
-fn history_of(take replay: Replay) -> History {
+internal fn history_of(take replay: Replay) -> History {
   claim fails == replay.has_other_netlist
   claim if succeeds { result == replay.history }
 

@@ -2,12 +2,9 @@
 // has lost its end or has been replaced by another can look sound, so this is kept apart from it.
 import bytes { Bytes }
 import crc
-import file_trees
 import io
 import ./checksums
 import ./stores { Store }
-
-const uncut_name_size = 200  // An unfinished save's name has at least this much of its file's.
 
 // What a board's receipt says. `captures` counts those of all of its tests.
 internal type Receipt =
@@ -26,7 +23,7 @@ SavedReceipt is Bytes { is_saved = true }
 
 internal fn folder(store: Store) -> Path { "{store.folder}/receipts" }
 
-fn path_of(store: Store, name: Str) -> Path { "{folder(store)}/{name}" }
+internal fn path_of(store: Store, name: Str) -> Path { "{folder(store)}/{name}" }
 
 internal fn read(store: Store, name: Str) -> Receipt {
   contents = read_file(path_of(store, name)) else return :missing
@@ -104,22 +101,4 @@ internal fn ReceiptFile.note(edit self, captures: Size, log_checksum: u32) {
   }
 
   @is_durable = true
-}
-
-internal fn file_names(store: Store) -> List<Text> {
-  io.list_names(folder(store)) catch io.Error { reason: :missing, .. } { [] }
-}
-
-// Returns none unless there's a sound receipt by this name.
-internal fn read_if_sound(store: Store, name: Str) -> Receipt? {
-  if io.stat(path_of(store, name))?.kind != :file { return none }
-  receipt = read(store, name)
-  if receipt is :missing | :damaged { none } else { receipt }
-}
-
-// `io.save` first writes a board's receipt to .BOARD.HEX.saving~, and cuts a long BOARD short.
-internal fn is_named_as_save_of(file_name: Str, board: Str) -> Bool {
-  stem = file_name.cut_last('.').0.cut_last('.').0
-  file_trees.is_unfinished(file_name)
-    and stem.first_bytes(uncut_name_size) == ".{board}".first_bytes(uncut_name_size)
 }

@@ -4,6 +4,7 @@ pub module
 import tasks
 import decode/netlists { NetPattern }
 import server/wal
+import ./boards
 import ./capture_logs { LogError, OpenBoard }
 import ./receipts { ReceiptFile }
 import ./records
@@ -30,7 +31,7 @@ pub fn record<E>(
   claim before wal.run_writer(_, _) { wal.Writer.disable_checkpoints called }
   claim if succeeds { record_all returned _ }
 
-  if capture_logs.is_unused_dot_name(store, name) { fail LogError.dot_name }
+  if not boards.can_have_name(store, name) { fail LogError.dot_name }
 
   var (log, board) = capture_logs.open(store, name)
   with wal.Wal = edit log {
@@ -48,10 +49,10 @@ pub fn retest(store: Store, name: Str) -> Size? {
 
   // Opening a log can create or repair it, so a board that's to be refused is only read.
   claim before capture_logs.open(_, _) {
-    last capture_logs.read returned found and found.captured_count() > 0
+    last boards.read returned some(found) and found.captured_count() > 0
   }
 
-  if capture_logs.read(store, name).captured_count() == 0 { return none }
+  if boards.read(store, name) is none { return none }
 
   var (log, board) = capture_logs.open(store, name)
   with wal.Wal = edit log {

@@ -2,6 +2,8 @@
 import file_details
 import io
 import server/scenarios { CommandResult, run_command }
+import storage/boards
+import storage/stores
 import ../main { with_tool }
 import ./support/inputs { codes, open_d }
 import ./support/station { record_board, refusal, with_store }
@@ -70,6 +72,7 @@ test "whatever else has a dot name in receipts/, every command passes over it" w
     }
 
     expect_no_board(name)
+    scenarios.main_host().run_function(() => { expect boards.names(stores.open("s")) == ["x"] })
     expect run_command("diagnose s") == CommandResult { stdout: "x: pass\n" }
     scenarios.remove_file("s/netlist")
     expect run_command("load s nets").exit_code == 0
