@@ -4,6 +4,7 @@ pub module
 import u128 { U128 }
 import ./board_tests { BoardTest }
 import ./faults { Fault, has_no_repeats }
+import ./misreads { is_misread, is_rising, misread_nets }
 import ./netlists { NetPattern, Netlist }
 import ./patterns
 
@@ -215,7 +216,7 @@ pub fn diagnose(netlist: Netlist, test: BoardTest) -> Diagnosis {
   Diagnosis {
     verdict,
     misread,
-    findings: findings_of(suspects, netlist, test),
+    findings: findings_of(suspects, misread, netlist, test),
     most_likely: only_explanation(misread, suspects),
     unexplained: untouched(misread, suspects),
     conflicts: test.conflicts,
@@ -328,39 +329,17 @@ proof fn suspect_reads_as_real_fault(
   }
 }
 
-internal spec fn is_misread(at: Int, netlist: Netlist, test: BoardTest) -> Bool {
-  0 <= at < min(netlist.nets.size, test.captures.size)
-    and test.captures[at] is some(capture)
-    and capture != netlist.nets[at].code
-}
-
-spec fn is_rising(nets: [Size]) -> Bool {
-  every later in 0..nets.size {
-    every earlier in 0..later { nets[earlier] < nets[later] }
-  }
-}
-
-fn misread_nets(netlist: Netlist, test: BoardTest) -> List<Size> {
-  require test.captures.size == netlist.nets.size
-  claim is_rising(result)
-  claim every at in result { is_misread(at, netlist, test) }
-  claim every at in 0..netlist.nets.size {
-    if is_misread(at, netlist, test) { result.has(at) }
-  }
-
-  var misread = List<Size>()
-  for at, net in netlist.nets {
-    if test.captures[at] is some(capture) and capture != net.code { misread.push(at) }
-  }
-
-  misread
-}
-
 // Shorts that read alike share a finding. Each open has its own, after the shorts, since one net
 // being open casts no doubt on another.
-fn findings_of(suspects: [Fault], netlist: Netlist, test: BoardTest) -> List<Finding> {
+fn findings_of(
+  suspects: [Fault],
+  misread: [Size],
+  netlist: Netlist,
+  test: BoardTest,
+) -> List<Finding> {
   require test.captures.size == netlist.nets.size
-  proved require has_no_repeats(suspects)
+  proved require has_no_repeats(suspects) and has_no_repeats(misread)
+  proved require every at: Size { misread.has(at) == is_misread(at, netlist, test) }
   claim every finding in result {
     is_well_grouped(finding, netlist) and has_no_repeats(finding.suspects)
   }
@@ -402,48 +381,29 @@ fn findings_of(suspects: [Fault], netlist: Netlist, test: BoardTest) -> List<Fin
     }
   }
 
-  misread = misread_by_capture(netlist, test)
+  misread_as = faults.nets_by_capture(misread, test.captures)
+  prove every at, capture in test.captures {
+    if is_misread(at, netlist, test) and capture is some(bits) {
+      misread_as.has(bits) and misread_as[bits].has(at)
+    }
+  }
+
+  prove every bits, nets in misread_as {
+    every at in nets { is_misread(at, netlist, test) and test.captures[at] == bits }
+  }
+
   shorts.map((capture, alike) => {
-    is_one_enough = any_explains(alike, misread.get(capture) else [])
+    is_one_enough = any_explains(alike, misread_as.get(capture) else [])
     Finding { capture, suspects: alike, is_none_enough: not is_one_enough }
   }) + opens
 }
 
-fn misread_by_capture(netlist: Netlist, test: BoardTest) -> Map<U128, List<Size>> {
-  require test.captures.size == netlist.nets.size
-  claim every at, capture in test.captures {
-    if is_misread(at, netlist, test) and capture is some(bits) {
-      result.has(bits) and result[bits].has(at)
-    }
-  }
-
-  claim every bits, nets in result {
-    is_rising(nets)
-      and every at in nets { is_misread(at, netlist, test) and test.captures[at] == bits }
-  }
-
-  var alike = Map<U128, List<Size>>()
-  for at, net in netlist.nets {
-    invariant every bits, nets in alike {
-      is_rising(nets) and every done in nets {
-        done < at and is_misread(done, netlist, test) and test.captures[done] == bits
-      }
-    }
-
-    if test.captures[at] is some(bits) and bits != net.code {
-      alike.get_or_insert(bits, []).push(at)
-    }
-  }
-
-  alike
-}
-
 fn any_explains(suspects: [Fault], misread: [Size]) -> Bool {
-  proved require is_rising(misread)
+  proved require has_no_repeats(misread)
   claim result == any fault in suspects { explains(fault, misread) }
 
   // No fault is on three nets, so a dead board's millions of suspects needn't be tried.
-  misread.size <= 2 and suspects.any(fault => misread.all(net => fault.touches(net)))
+  misread.size <= 2 and suspects.any(fault => fault.touches_all(misread))
 }
 
 spec fn explains(fault: Fault, misread: [Size]) -> Bool {
@@ -463,7 +423,7 @@ fn only_explanation(misread: [Size], suspects: [Fault]) -> Fault? {
     }
   }
 
-  [only] = suspects.filter(fault => misread.all(net => fault.touches(net))) else return none
+  [only] = suspects.filter(fault => fault.touches_all(misread)) else return none
   only
 }
 

@@ -3,6 +3,7 @@ pub module
 
 import u128 { U128 }
 import ./board_tests { BoardTest }
+import ./misreads { has_misread }
 import ./netlists { Netlist }
 import ./patterns
 
@@ -15,6 +16,8 @@ pub fn Fault.touches(self, net: Size) -> Bool {
     :open(opened) => net == opened
   }
 }
+
+pub fn Fault.touches_all(self, nets: [Size]) -> Bool { nets.all(net => @touches(net)) }
 
 // Returns what the nets that the fault touches would read.
 pub fn Fault.predicted_capture(self, netlist: Netlist) -> U128 {
@@ -102,7 +105,13 @@ fn seen_faults(netlist: Netlist, test: BoardTest) -> List<Fault> {
   claim has_no_repeats(result)
 
   // Shorted nets read alike, so only those that do are tried as pairs.
-  alike = nets_by_capture(test.captures)
+  every_net: List<Size> = List.filled_by(netlist.nets.size, net => net)
+  prove every net in 0..netlist.nets.size { every_net[net] == net and every_net.has(net) }
+  alike = nets_by_capture(every_net, test.captures)
+  prove every net, capture in test.captures {
+    if capture is some(bits) { alike.has(bits) and alike[bits].has(net) }
+  }
+
   all_ones = patterns.all_ones(netlist.vectors)
   var found = List<Fault>()
   for a, net in netlist.nets {
@@ -179,7 +188,7 @@ fn half_seen_shorts(netlist: Netlist, test: BoardTest) -> List<Fault> {
       and_only_clears(net.code, other.code)
     }
 
-    if capture == net.code or net.code.bit_and(capture) != capture { continue }
+    if not has_misread(a, netlist, test) or net.code.bit_and(capture) != capture { continue }
 
     for at, b in uncaptured {
       invariant has_no_repeats(found)
@@ -221,23 +230,30 @@ fn uncaptured_nets(captures: [U128?]) -> List<Size> {
   uncaptured
 }
 
-fn nets_by_capture(captures: [U128?]) -> Map<U128, List<Size>> {
-  claim every net, capture in captures {
-    if capture is some(bits) { result.has(bits) and result[bits].has(net) }
+// Groups these nets by what they read, and leaves out any that weren't captured.
+internal fn nets_by_capture(nets: [Size], captures: [U128?]) -> Map<U128, List<Size>> {
+  proved require has_no_repeats(nets) and every net in nets { net < captures.size }
+  claim every net in nets {
+    if captures[net] is some(bits) { result.has(bits) and result[bits].has(net) }
   }
 
-  claim every bits, nets in result {
-    every net in nets { net < captures.size and captures[net] == bits }
+  claim every bits, alike in result {
+    every net in alike { nets.has(net) and captures[net] == bits }
   }
 
-  claim every _, nets in result { has_no_repeats(nets) }
+  claim every _, alike in result { has_no_repeats(alike) }
 
-  var alike = Map<U128, List<Size>>()
-  for net, capture in captures {
-    if capture is some(bits) { alike.get_or_insert(bits, []).push(net) }
+  var groups = Map<U128, List<Size>>()
+  for at, net in nets {
+    invariant every bits, alike in groups {
+      has_no_repeats(alike)
+        and every done in alike { nets[..at].has(done) and captures[done] == bits }
+    }
+
+    if captures[net] is some(bits) { groups.get_or_insert(bits, []).push(net) }
   }
 
-  alike
+  groups
 }
 
 spec fn first_net(fault: Fault) -> Int {

@@ -2,9 +2,10 @@
 pub module
 
 import ./board_tests { BoardTest }
-import ./diagnoses { has_failed, has_passed, is_misread, verdict_of }
+import ./diagnoses { has_failed, has_passed, verdict_of }
 import ./faults { has_no_repeats }
 import ./histories { History }
+import ./misreads { has_misread, is_misread }
 import ./netlists { Netlist }
 
 pub type Standing = passed | passed_after_failing | failed | incomplete
@@ -33,8 +34,8 @@ pub fn Lot.add(edit self, netlist: Netlist, history: History) {
 
   @standings.push(standing_of(netlist, history))
   for at in 0..netlist.nets.size {
-    if misreads_net(history.latest, at, netlist)
-        or history.earlier.any(test => misreads_net(test, at, netlist)) {
+    if has_misread(at, netlist, history.latest)
+        or history.earlier.any(test => has_misread(at, netlist, test)) {
       @misreads[at] += 1
     }
   }
@@ -43,10 +44,6 @@ pub fn Lot.add(edit self, netlist: Netlist, history: History) {
 spec fn has_ever_misread(at: Int, netlist: Netlist, history: History) -> Bool {
   is_misread(at, netlist, history.latest)
     or any test in history.earlier { is_misread(at, netlist, test) }
-}
-
-fn misreads_net(test: BoardTest, at: Size, netlist: Netlist) -> Bool {
-  test.captures[at] is some(capture) and capture != netlist.nets[at].code
 }
 
 fn standing_of(netlist: Netlist, history: History) -> Standing {

@@ -2,7 +2,7 @@
 pub module
 
 import ./board_tests { BoardTest }
-import ./diagnoses { is_misread }
+import ./misreads { has_misread, is_misread }
 import ./netlists { Netlist }
 
 pub type ChangeKind = cleared | newly_misread
@@ -61,12 +61,12 @@ pub fn changes(netlist: Netlist, earlier: [BoardTest], test: BoardTest) -> List<
   conflicted = conflicted_nets(test)
   conflicted_earlier = earlier.map(other => conflicted_nets(other))
   var found = List<Change>()
-  for at, net in netlist.nets {
+  for at in 0..netlist.nets.size {
     if not counts_as_captured(at, netlist, test, conflicted) { continue }
 
     before = last_to_capture(at, netlist, earlier, conflicted_earlier) else continue
-    was_good = earlier[before].captures[at] == net.code
-    is_good = test.captures[at] == net.code
+    was_good = not has_misread(at, netlist, earlier[before])
+    is_good = not has_misread(at, netlist, test)
     if is_good and not was_good { found.push(Change { net: at, kind: :cleared }) }
     if was_good and not is_good { found.push(Change { net: at, kind: :newly_misread }) }
   }
@@ -90,9 +90,8 @@ fn conflicted_nets(test: BoardTest) -> Set<Text> {
 fn counts_as_captured(at: Size, netlist: Netlist, test: BoardTest, conflicted: Set<Text>) -> Bool {
   claim if names_conflicts(conflicted, test) { result == is_captured(at, netlist, test) }
 
-  net = netlist.nets[at]
-  capture = test.captures[at] else return false
-  capture != net.code or not conflicted.has(net.name)
+  has_misread(at, netlist, test)
+    or test.captures[at] is not none and not conflicted.has(netlist.nets[at].name)
 }
 
 fn last_to_capture(
