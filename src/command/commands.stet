@@ -3,11 +3,11 @@ pub module
 
 import io
 import system
-import decode/diagnoses
 import decode/faults
 import decode/histories { History }
 import decode/lots { Lot }
 import decode/netlists { Netlist }
+import decode/verdicts
 import storage/boards
 import storage/capture_logs { LogError }
 import storage/recording
@@ -145,7 +145,7 @@ fn judge_boards<E>(store: Store, named: [BoardName], report: fn(Str, History) fa
     }
 
     report(name, tests)
-    if diagnoses.verdict_of(store.netlist, tests.latest) is not :passed { has_all_passed = false }
+    if verdicts.verdict_of(store.netlist, tests.latest) is not :passed { has_all_passed = false }
   }
 
   if has_error { :error } else if has_all_passed { :ok } else { :not_passed }

@@ -27,6 +27,17 @@ pub fn Fault.predicted_capture(self, netlist: Netlist) -> U128 {
   }
 }
 
+internal spec fn is_on(net: Int, fault: Fault) -> Bool {
+  match fault {
+    :short(a, b) => net == a or net == b
+    :open(opened) => net == opened
+  }
+}
+
+internal spec fn explains(fault: Fault, misread: [Size]) -> Bool {
+  every net in misread { is_on(net, fault) }
+}
+
 pub spec fn is_suspect(fault: Fault, netlist: Netlist, test: BoardTest) -> Bool {
   is_seen(fault, netlist, test) or is_half_seen(fault, netlist, test)
 }
@@ -58,6 +69,25 @@ spec fn points_to(misread: Size, uncaptured: Size, netlist: Netlist, test: Board
     and captures[misread] != nets[misread].code
     and captures[misread] == nets[misread].code.bit_and(nets[uncaptured].code)
     and captures[uncaptured] is none
+}
+
+// A board with just this fault would have given each capture so far. This is worded from the
+// board's side, and not by the rule for suspects.
+internal spec fn would_give_captures(fault: Fault, netlist: Netlist, test: BoardTest) -> Bool {
+  nets = netlist.nets
+  fits_netlist = match fault {
+    :short(a, b) => a < b < nets.size
+    :open(net) => net < nets.size
+  }
+
+  fits_netlist and every at in 0..min(nets.size, test.captures.size) {
+    test.captures[at] is none
+      or test.captures[at] == match fault {
+        :short(a, b) if at == a or at == b => nets[a].code.bit_and(nets[b].code)
+        :open(net) if at == net => patterns.all_ones(netlist.vectors)
+        else => nets[at].code
+      }
+  }
 }
 
 pub spec fn has_no_repeats<T: Exact + Equal>(items: [T]) -> Bool {

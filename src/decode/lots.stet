@@ -2,11 +2,11 @@
 pub module
 
 import ./board_tests { BoardTest }
-import ./diagnoses { has_failed, has_passed, verdict_of }
 import ./faults { has_no_repeats }
 import ./histories { History }
 import ./misreads { has_misread, is_misread }
 import ./netlists { Netlist }
+import ./verdicts { has_failed, has_passed, verdict_of }
 
 pub type Standing = passed | passed_after_failing | failed | incomplete
 
