@@ -6,6 +6,7 @@ import decode/faults { Fault }
 import decode/histories { History }
 import decode/lots { Lot, Standing }
 import decode/netlists { Netlist }
+import decode/one_net
 import decode/patterns { Pattern }
 import decode/repairs
 
@@ -51,7 +52,9 @@ fn write<E>(
 
   // This describes the whole test, so it's worded before anything is left out.
   first_line = "{name}: {headline(netlist, test, diagnosis)}{ending}\n"
-  if only_net is some(net) { diagnosis = diagnosis.about(net, netlist) else return }
+  if only_net is some(net) {
+    diagnosis = one_net.part_about(net, diagnosis, netlist) else return
+  }
 
   add(first_line)
   for at in diagnosis.misread {

@@ -1,4 +1,4 @@
-// Turns a test's captures into a verdict, and arranges its suspects for a technician.
+// All that's worked out from one test: its verdict, its misreads and their suspects.
 pub module
 
 import ./board_tests { BoardTest }
@@ -114,112 +114,6 @@ pub fn diagnose(netlist: Netlist, test: BoardTest) -> Diagnosis {
     most_likely: only_explanation(misread, suspects),
     unexplained: untouched(misread, suspects),
     conflicts: test.conflicts,
-  }
-}
-
-// Returns the part that's about one net, or none if nothing is. A finding is kept whole or not at
-// all, since part of an ambiguous one would hide faults that read alike.
-pub fn Diagnosis.about(take self, net: Size, netlist: Netlist) -> Diagnosis? {
-  require net < netlist.nets.size
-
-  spec name = netlist.nets[net].name
-  claim (result is not none)
-    == (@misread.has(net)
-      or (any finding in @findings { is_about(net, finding) })
-      or any reading in @conflicts { reading.net == name })
-
-  claim if result is some(kept) {
-    kept.misread == @misread.filter(at => at == net)
-      and kept.findings == @findings.filter(finding => is_about(net, finding))
-      and kept.unexplained == @unexplained.filter(at => at == net)
-      and kept.conflicts == @conflicts.filter(reading => reading.net == name)
-      and kept.verdict == @verdict
-      and kept.most_likely == @most_likely
-  }
-
-  var part = self
-  part.misread.retain(at => at == net)
-  part.findings.retain(finding => finding.suspects.any(fault => fault.touches(net)))
-  part.unexplained.retain(at => at == net)
-  part.conflicts.retain(reading => reading.net == netlist.nets[net].name)
-
-  // An unexplained net has also misread.
-  if part.misread.is_empty() and part.findings.is_empty() and part.conflicts.is_empty() {
-    return none
-  }
-
-  part
-}
-
-spec fn is_about(net: Int, finding: Finding) -> Bool {
-  any fault in finding.suspects { is_on(net, fault) }
-}
-
-// What someone who looks at just one net can rely on, in terms of the board itself.
-pub proof fn one_net_is_safe_to_view(net: Size, netlist: Netlist, test: BoardTest) {
-  require test.captures.size == netlist.nets.size, net < netlist.nets.size
-
-  spec shown = diagnose(netlist, test).about(net, netlist)
-
-  // The net's misread is never left out, and nor is a suspect that's on it.
-  claim if is_misread(net, netlist, test) { shown is some(part) and part.misread.has(net) }
-  claim every fault: Fault {
-    if faults.is_suspect(fault, netlist, test) and is_on(net, fault) {
-      shown is some(part) and is_listed(fault, part.findings)
-    }
-  }
-
-  // If any suspect is shown, then so is a board's one real fault, even if it's on other nets.
-  claim every fault: Fault {
-    if shown is some(part)
-        and not part.findings.is_empty()
-        and would_give_captures(fault, netlist, test) {
-      is_listed(fault, part.findings)
-    }
-  } by {
-    real_fault_is_in_each_finding(fault, netlist, test)
-  }
-}
-
-// If one repair could mend the board, no finding says that none is enough.
-pub proof fn one_real_fault_is_enough(fault: Fault, netlist: Netlist, test: BoardTest) {
-  require test.captures.size == netlist.nets.size
-
-  spec diagnosis = diagnose(netlist, test)
-  claim every finding in diagnosis.findings {
-    if would_give_captures(fault, netlist, test) { not finding.is_none_enough }
-  } by {
-    real_fault_is_in_each_finding(fault, netlist, test)
-  }
-}
-
-// A board with just one fault has just one finding, since each net that misread reads alike.
-proof fn real_fault_is_in_each_finding(fault: Fault, netlist: Netlist, test: BoardTest) {
-  require test.captures.size == netlist.nets.size
-
-  spec diagnosis = diagnose(netlist, test)
-  claim every finding in diagnosis.findings {
-    if would_give_captures(fault, netlist, test) { finding.suspects.has(fault) }
-  } by {
-    suspect_reads_as_real_fault(finding.suspects[0], fault, netlist, test)
-  }
-}
-
-proof fn suspect_reads_as_real_fault(
-  suspect: Fault,
-  fault: Fault,
-  netlist: Netlist,
-  test: BoardTest,
-) {
-  require test.captures.size == netlist.nets.size
-
-  spec nets = netlist.nets
-  claim if faults.is_suspect(suspect, netlist, test) and would_give_captures(fault, netlist, test) {
-    faults.is_suspect(fault, netlist, test)
-      and (suspect == fault
-        or suspect is :short(a, b)
-          and fault is :short(c, d)
-          and nets[a].code.bit_and(nets[b].code) == nets[c].code.bit_and(nets[d].code))
   }
 }
 
