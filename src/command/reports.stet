@@ -8,7 +8,7 @@ import decode/lots { Lot, Standing }
 import decode/netlists { Netlist }
 import decode/one_net
 import decode/patterns { Pattern }
-import decode/repairs
+import decode/repairs { Repairs }
 
 // A board's only test isn't numbered.
 internal fn write_latest<E>(
@@ -23,10 +23,11 @@ internal fn write_latest<E>(
 }
 
 internal fn write_history<E>(name: Str, netlist: Netlist, history: History, add: fn([u8]) fails E) {
+  var repairs = Repairs.new(netlist)
   for number in 1..=history.latest_number() {
     test = history.get(number) else panic("tests are numbered from 1 to the latest")
     write(name, number, netlist, test, none, add)
-    for change in repairs.changes(netlist, history.earlier[..number - 1], test) {
+    for change in repairs.add(test) {
       label = match change.kind {
         :cleared => "cleared"
         :newly_misread => "newly misread"

@@ -1,4 +1,4 @@
-// What a repair changed, going by each test's first captures and conflicts.
+// What each repair changed, going by each test's first captures and conflicts.
 pub module
 
 import ./board_tests { BoardTest }
@@ -9,19 +9,46 @@ pub type ChangeKind = cleared | newly_misread
 
 pub data Change { net: Size, kind: ChangeKind }
 
-// A net that read its code and then conflicted is neither good nor misread, so it counts as not
-// captured.
-spec fn is_captured(net: Int, netlist: Netlist, test: BoardTest) -> Bool {
+// What a test shows of a net. It shows neither if it didn't capture the net, or if the net read its
+// code and then conflicted.
+type Condition = good | misread
+
+// Is given a board's tests in order, and compares each with those before it.
+pub type Repairs {
+  netlist: read Netlist,
+  conditions: List<Condition?>,  // for each net, what the last test to show either showed
+  earlier: ProofOnly<List<BoardTest>> = proof_only([]),
+}
+  claim @conditions.size == @netlist.nets.size
+  claim every net, condition in @conditions { is_last_shown(condition, net, @netlist, @earlier) }
+
+// The test shows whether the net is good or misread.
+spec fn is_conclusive(net: Int, netlist: Netlist, test: BoardTest) -> Bool {
   0 <= net < min(netlist.nets.size, test.captures.size)
     and test.captures[net] is not none
     and (is_misread(net, netlist, test)
       or every reading in test.conflicts { reading.net != netlist.nets[net].name })
 }
 
-spec fn is_last_to_capture(at: Int, net: Int, netlist: Netlist, tests: [BoardTest]) -> Bool {
+spec fn is_last_conclusive(at: Int, net: Int, netlist: Netlist, tests: [BoardTest]) -> Bool {
   0 <= at < tests.size
-    and is_captured(net, netlist, tests[at])
-    and every later in at + 1..tests.size { not is_captured(net, netlist, tests[later]) }
+    and is_conclusive(net, netlist, tests[at])
+    and every later in at + 1..tests.size { not is_conclusive(net, netlist, tests[later]) }
+}
+
+spec fn is_last_shown(
+  condition: Condition?,
+  net: Int,
+  netlist: Netlist,
+  tests: [BoardTest],
+) -> Bool {
+  match condition {
+    none => every test in tests { not is_conclusive(net, netlist, test) }
+    some(shown) => any at in 0..tests.size {
+      is_last_conclusive(at, net, netlist, tests)
+        and is_misread(net, netlist, tests[at]) == (shown is :misread)
+    }
+  }
 }
 
 spec fn has_changed(
@@ -32,84 +59,65 @@ spec fn has_changed(
 ) -> Bool {
   net = change.net
   net < netlist.nets.size
-    and is_captured(net, netlist, test)
+    and is_conclusive(net, netlist, test)
     and is_misread(net, netlist, test) == (change.kind is :newly_misread)
     and any at in 0..earlier.size {
-      is_last_to_capture(at, net, netlist, earlier)
+      is_last_conclusive(at, net, netlist, earlier)
         and is_misread(net, netlist, earlier[at]) == (change.kind is :cleared)
     }
 }
 
-// Compares each net that `test` captured with the last of the `earlier` tests that captured it.
-pub fn changes(netlist: Netlist, earlier: [BoardTest], test: BoardTest) -> List<Change> {
-  require test.captures.size == netlist.nets.size
+pub fn Repairs.new(netlist: Netlist) -> Repairs {
+  claim result.earlier.is_empty() and identical(result.netlist, netlist)
+
+  Repairs { netlist, conditions: netlist.nets.map(_ => none) }
+}
+
+// Takes the board's next test, and returns the nets whose condition it shows to have changed.
+pub fn Repairs.add(edit self, test: BoardTest) -> List<Change> {
+  require test.captures.size == @netlist.nets.size
+  claim @earlier == old @earlier + [test] and identical(@netlist, old @netlist)
   claim every change: Change {
-    result.has(change) == has_changed(change, netlist, earlier, test)
+    result.has(change) == has_changed(change, @netlist, old @earlier, test)
   }
 
   // A net is never called cleared in a test in which it misread or conflicted.
   claim every change in result {
     if change.kind is :cleared {
-      test.captures[change.net] == netlist.nets[change.net].code
-        and every reading in test.conflicts { reading.net != netlist.nets[change.net].name }
+      test.captures[change.net] == @netlist.nets[change.net].code
+        and every reading in test.conflicts { reading.net != @netlist.nets[change.net].name }
     }
   }
 
   // Each net is listed once at most, in the netlist's order.
   claim every at in 1..result.size { result[at - 1].net < result[at].net }
 
-  conflicted = conflicted_nets(test)
-  conflicted_earlier = earlier.map(other => conflicted_nets(other))
-  var found = List<Change>()
-  for at in 0..netlist.nets.size {
-    if not counts_as_captured(at, netlist, test, conflicted) { continue }
+  var changes = List<Change>()
+  for net, shown in conditions_in(test, @netlist) {
+    condition = shown else continue
+    if @conditions[net] is some(before) and before != condition {
+      changes.push(Change { net, kind: if condition is :good { :cleared } else { :newly_misread } })
+    }
 
-    before = last_to_capture(at, netlist, earlier, conflicted_earlier) else continue
-    was_good = not has_misread(at, netlist, earlier[before])
-    is_good = not has_misread(at, netlist, test)
-    if is_good and not was_good { found.push(Change { net: at, kind: :cleared }) }
-    if was_good and not is_good { found.push(Change { net: at, kind: :newly_misread }) }
+    @conditions[net] = condition
   }
 
-  found
+  @earlier = proof_only(@earlier + [test])
+  changes
 }
 
-spec fn names_conflicts(names: Set<Text>, test: BoardTest) -> Bool {
-  every name: Text {
-    names.has(name) == any reading in test.conflicts { reading.net == name }
-  }
-}
-
-// This saves searching a test's conflicts once for each net.
-fn conflicted_nets(test: BoardTest) -> Set<Text> {
-  claim names_conflicts(result, test)
-
-  Set.of(test.conflicts.map(reading => reading.net))
-}
-
-fn counts_as_captured(at: Size, netlist: Netlist, test: BoardTest, conflicted: Set<Text>) -> Bool {
-  claim if names_conflicts(conflicted, test) { result == is_captured(at, netlist, test) }
-
-  has_misread(at, netlist, test)
-    or test.captures[at] is not none and not conflicted.has(netlist.nets[at].name)
-}
-
-fn last_to_capture(
-  at: Size,
-  netlist: Netlist,
-  tests: [BoardTest],
-  conflicted: [Set<Text>],
-) -> Size? {
-  proved require conflicted.size == tests.size
-  proved require every test_at, test in tests { names_conflicts(conflicted[test_at], test) }
-  claim match result {
-    some(last) => is_last_to_capture(last, at, netlist, tests)
-    none => every test in tests { not is_captured(at, netlist, test) }
+fn conditions_in(test: BoardTest, netlist: Netlist) -> List<Condition?> {
+  require test.captures.size == netlist.nets.size
+  claim result.size == netlist.nets.size
+  claim every net, shown in result {
+    (shown is not none) == is_conclusive(net, netlist, test)
+      and (shown == :misread) == is_misread(net, netlist, test)
   }
 
-  for test_at, test in reverse tests {
-    if counts_as_captured(at, netlist, test, conflicted[test_at]) { return test_at }
-  }
-
-  none
+  // This saves searching the conflicts once for each net.
+  conflicted = Set.of(test.conflicts.map(reading => reading.net))
+  List.filled_by(netlist.nets.size, net => {
+    if has_misread(net, netlist, test) { return :misread }
+    if test.captures[net] is none or conflicted.has(netlist.nets[net].name) { none } else { :good }
+  })
 }

@@ -2,7 +2,9 @@ import ./samples { test_of, netlist_of }
 
 fn changes_of(earlier: [Str], captures: Str) -> List<Change> {
   netlist = netlist_of("A=001 B=010 C=100")
-  changes(netlist, earlier.map(text => test_of(netlist, text)), test_of(netlist, captures))
+  var repairs = Repairs.new(netlist)
+  for text in earlier { _ = repairs.add(test_of(netlist, text)) }
+  repairs.add(test_of(netlist, captures))
 }
 
 test "a net is listed only if it went from good to bad, or back" {
