@@ -92,9 +92,19 @@ pub fn Repairs.add(edit self, test: BoardTest) -> List<Change> {
   // Each net is listed once at most, in the netlist's order.
   claim every at in 1..result.size { result[at - 1].net < result[at].net }
 
+  // This saves searching the test's conflicts once for each net.
+  conflicted = Set.of(test.conflicts.map(reading => reading.net))
   var changes = List<Change>()
-  for net, shown in conditions_in(test, @netlist) {
-    condition = shown else continue
+  for net, capture in test.captures {
+    invariant every change: Change {
+      changes.has(change) == (change.net < net and has_changed(change, @netlist, @earlier, test))
+    }
+
+    if capture is none { continue }
+
+    condition: Condition = if has_misread(net, @netlist, test) { :misread } else { :good }
+    if condition is :good and conflicted.has(@netlist.nets[net].name) { continue }
+
     if @conditions[net] is some(before) and before != condition {
       changes.push(Change { net, kind: if condition is :good { :cleared } else { :newly_misread } })
     }
@@ -104,20 +114,4 @@ pub fn Repairs.add(edit self, test: BoardTest) -> List<Change> {
 
   @earlier = proof_only(@earlier + [test])
   changes
-}
-
-fn conditions_in(test: BoardTest, netlist: Netlist) -> List<Condition?> {
-  require test.captures.size == netlist.nets.size
-  claim result.size == netlist.nets.size
-  claim every net, shown in result {
-    (shown is not none) == is_conclusive(net, netlist, test)
-      and (shown == :misread) == is_misread(net, netlist, test)
-  }
-
-  // This saves searching the conflicts once for each net.
-  conflicted = Set.of(test.conflicts.map(reading => reading.net))
-  List.filled_by(netlist.nets.size, net => {
-    if has_misread(net, netlist, test) { return :misread }
-    if test.captures[net] is none or conflicted.has(netlist.nets[net].name) { none } else { :good }
-  })
 }
