@@ -29,7 +29,7 @@ internal fn misread_nets(netlist: Netlist, test: BoardTest) -> List<Size> {
   }
 
   var misread = List<Size>()
-  for at in 0..netlist.nets.size {
+  for at in 0..test.captures.size {
     if has_misread(at, netlist, test) { misread.push(at) }
   }
 
