@@ -15,9 +15,10 @@ None.
 5. A test whose captures all match has no suspects. A board passes only if every net was captured and
    matched in its latest test, and none later read differently in that test. Once `record` has said
    that a reading differs, that test never passes, even after a power loss.
-6. Damaged files are reported, and never turned into a diagnosis. Once `record` has succeeded, that
-   goes for the damage or loss of any of the board's captures, conflicts or tests, even an empty one,
-   while its receipt is kept. README.md says what can be missed without a full receipt.
+6. Damaged files are reported, and never turned into a diagnosis. That goes for a kept conflict, and
+   for any test that's damaged or lost, even an empty one. Once `record` has succeeded, losing any of
+   that board's captures is reported, while its receipt is kept. README.md says what can be missed
+   without a full receipt.
 7. A board is only diagnosed against the netlist that it was recorded against.
 8. A retest never loses or changes an earlier test's captures, conflicts or report. Once `retest` has
    said that a test started, the board is never judged by an earlier test or its captures, even after
@@ -37,12 +38,11 @@ None.
 - White space is a space, a tab, a form feed or a carriage return. So a comment may have carriage
   returns before its `#` or after its last word, but not in between, even if a `#` comes next.
 - A board's name is its folder's, so it's printable, has no slash and isn't `.` or `..`.
-- A name that begins with a dot is a board's only if it already has a folder, or a sound receipt of its
-  own, and that board works like any other. `record` refuses any other dot name and makes nothing for
-  it, and every command passes over such a file in `receipts/`. One that can't be read might be a
-  receipt, so it's an error.
-- A crash can leave NAME's receipt in `receipts/` as `.NAME.HEX.saving~`. That isn't a board's own so
-  long as NAME's log has the records that it was saved for.
+- A name that begins with a dot is a board's only if it already has a folder, or a sound receipt of
+  its own. What a crash leaves as `.NAME.HEX.saving~` is NAME's receipt, so long as NAME's log has the
+  records that it was saved for. `record` refuses any other dot name and makes nothing for it, and
+  every command passes over such a file in `receipts/`. One that can't be read might be a receipt, so
+  it's an error.
 - `--net` takes the next argument as the net's name, even if it looks like an option. If it's given
   twice, the last one counts.
 
@@ -63,7 +63,6 @@ None.
   be recorded at once.
 - A `retest` that crashed or met a failing disk may have started its test without saying so. Run it
   again before recording.
-- Starting a new board prints a line on standard error, which says that its log was created.
 
 ### Reports
 - Boards are reported in the order given, or else by name, byte by byte. A board that has never had a
@@ -78,15 +77,6 @@ None.
 - `summary` leaves out any board that `diagnose` gives an error for, such as one with another
   netlist. With no boards, it prints a line of zeros and exits with 0. Its numbers have no commas.
 
-### Damage
-- A damaged board is reported on standard error and can't be recorded or retested. None of its tests
-  can be shown. The others are still diagnosed, and the exit code is 2.
-- A board whose folder is gone is damaged too. To take a board out of a store, move both
-  `boards/NAME` and `receipts/NAME`, and any `receipts/.NAME.HEX.saving~`.
-- A damaged receipt makes its board damaged until it's removed. Any other file that's put in
-  `receipts/` is taken for a damaged receipt, unless it's a dot file.
-- An old board that's named like `.NAME.HEX.saving~` can be lost without a report, if NAME's log
-  begins with its records.
+### Links
 - A link that leads out of `boards/` or `receipts/` isn't followed. That board is reported as an
   error, and the others are still diagnosed. The store itself may be reached through a link.
-- Damage that leaves every capture readable, as in the log's spare file, may go unreported.
